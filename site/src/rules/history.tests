@@ -1,14 +1,7 @@
 import ./calendar { today }
-import ./plan { Chance, Change, Gift }
+import ./helpers { hide, plan_of }
+import ./plan { Change }
 import ./street { Sight }
-
-fn plan_of(changes: [Change]) -> Plan {
-  var plan = Plan {}
-  for change in changes { plan = plan.after(change) }
-  plan
-}
-
-fn hide(gift: Gift, chance: Chance) -> Change { Change { chance, act: :hide(gift) } }
 
 fn sights(plan: Plan, time: Int) -> Set<Sight> { Set.of(street_at(plan, time).sights.values()) }
 

@@ -1,0 +1,67 @@
+// The swing and the timeline together: what she may alter from where she is, and what she sees.
+import ./calendar { Reach }
+import ./history { street_at }
+import ./plan { Chance, Change }
+import ./street { Street }
+import ./swing { Stop, Swing }
+import ./timeline { Refusal, Timeline }
+
+pub type Verdict = accepted | refused(Refusal) | out_of_reach
+
+pub type Game {
+  pub readonly swing: Swing,
+  pub readonly timeline: Timeline,
+  // Whether this swing's one change has been made.
+  pub readonly has_altered: Bool = false,
+}
+
+pub fn Game.new(take timeline: Timeline = Timeline(), highest: Reach? = none) -> Game {
+  Game { swing: Swing(highest: highest), timeline }
+}
+
+pub fn Game.advance(edit self, goal: Stop) {
+  claim identical(@timeline, old @timeline)
+
+  // The next change has to wait until she has left the back of this swing.
+  claim if old @swing.stop is :back(reach) { @swing.stop == :front(reach) }
+
+  @swing.advance(goal)
+  @has_altered = false
+}
+
+pub fn Game.can_alter(self, change: Change) -> Bool {
+  if change.act is some(act) and not change.chance.allows(act) { return false }
+  @swing.stop == :back(change.chance.reach)
+    and not @has_altered
+    and change.act != @timeline.plan.act(change.chance)
+}
+
+pub fn Game.alter(edit self, change: Change) -> Verdict {
+  spec before = old @timeline.plan
+
+  // She alters only at the back of a swing, only what's there at that time, and only once.
+  claim if result is :accepted {
+    @swing.stop == :back(change.chance.reach) and not old @has_altered and @has_altered
+  } else {
+    identical(self, old self)
+  }
+
+  // One thing is altered, and all her other changes stand.
+  claim if result is :accepted {
+    every chance: Chance {
+      @timeline.plan.act(chance)
+        == if chance == change.chance { change.act } else { before.act(chance) }
+    }
+  }
+
+  claim (result is :out_of_reach) == not (old self).can_alter(change)
+  claim @swing == old @swing
+
+  if not @can_alter(change) { return :out_of_reach }
+  if @timeline.alter(change) is some(refusal) { return :refused(refusal) }
+  @has_altered = true
+  :accepted
+}
+
+// The street as it looks from a stop. It's worked out afresh from all the accepted changes.
+pub fn Game.scene(self, stop: Stop) -> Street { street_at(@timeline.plan, stop.time()) }

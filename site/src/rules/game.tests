@@ -1,0 +1,48 @@
+import ./helpers { deed, hide, solution, take_back }
+
+fn swing_to(edit game: Game, goal: Stop) {
+  game.advance(goal)
+  while game.swing.stop != goal { game.advance(goal) }
+}
+
+test "a refusal doesn't use up the swing, but an accepted change does" {
+  var game = Game()
+  swing_to(edit game, :back(:hour))
+  expect game.alter(deed(:gate)) is :refused(_)
+  expect game.alter(hide(:seeds, :umbrella)) is :accepted
+  expect game.alter(hide(:letter, :umbrella)) is :out_of_reach
+
+  swing_to(edit game, :back(:hour))
+  expect game.alter(hide(:letter, :umbrella)) is :accepted
+}
+
+test "nothing is altered from today, from the front or from another time" {
+  var game = Game()
+  for stop in [Stop.rest, :front(:hour), :back(:week)] {
+    swing_to(edit game, stop)
+    expect game.alter(hide(:letter, :umbrella)) is :out_of_reach
+  }
+}
+
+test "a change that makes no sense or no difference doesn't use up the swing" {
+  var game = Game()
+  swing_to(edit game, :back(:hour))
+  for change in [deed(:umbrella), hide(:seeds, :gate), take_back(:umbrella)] {
+    expect game.alter(change) is :out_of_reach
+  }
+
+  expect not game.has_altered
+}
+
+test "the street is saved by all ten changes, and by no nine of them" {
+  left_out = each(0..=10)
+  var game = Game()
+  for i, change in solution() {
+    if i == left_out { continue }
+    swing_to(edit game, :back(change.chance.reach))
+    _ = game.alter(change)
+  }
+
+  expect game.scene(:front(:sixty_years)).has(:party) == (left_out == 10)
+  expect game.scene(:rest) == Game().scene(:rest)
+}

@@ -1,0 +1,67 @@
+// The accepted changes. This is the only place where a change is accepted or refused.
+import ./calendar { today }
+import ./history { street_at, world_at }
+import ./plan { Change, Plan }
+import ./street { Feature, Street }
+import ./world { Entry }
+
+// The view from the playground today, before she altered anything.
+pub fn first_today() -> Street { street_at(Plan {}, today) }
+
+pub type Timeline { pub readonly plan: Plan }
+  // Whatever has been accepted, every visible fact of today is as it first was.
+  claim every feature: Feature {
+    street_at(@plan, today).look(feature) == first_today().look(feature)
+  }
+
+pub fn Timeline.new() -> Timeline { Timeline.of(Plan {}) else panic("today differs from itself") }
+
+// This is none for a plan that would show today, such as one that was saved and then edited.
+pub fn Timeline.of(plan: Plan) -> Timeline? {
+  if street_at(plan, today).differences(first_today()).is_empty() {
+    Timeline { plan }
+  } else {
+    none
+  }
+}
+
+// Why a change was refused. `would_be` is today as the change would have left it.
+pub data Refusal { change: Change, would_be: Street, broken: List<Feature> }
+
+spec fn breaks(plan: Plan, change: Change, feature: Feature) -> Bool {
+  street_at(plan.after(change), today).look(feature) != street_at(plan, today).look(feature)
+}
+
+// Accepts the change and returns none, or else says why not.
+pub fn Timeline.alter(edit self, change: Change) -> Refusal? {
+  // A change is refused if it would break a visible fact of today, and for no other reason.
+  claim (result is not none) == any feature: Feature { breaks(old @plan, change, feature) }
+
+  // A refusal names just the facts that would break, and changes nothing.
+  claim if result is some(refusal) {
+    identical(self, old self)
+      and refusal.would_be == street_at(@plan.after(change), today)
+      and every feature: Feature {
+        refusal.broken.has(feature) == breaks(@plan, change, feature)
+      }
+  } else {
+    identical(@plan, (old @plan).after(change))
+  }
+
+  plan = @plan.after(change)
+  would_be = street_at(plan, today)
+  broken = would_be.differences(first_today())
+  if not broken.is_empty() { return Refusal { change, would_be, broken } }
+  @plan = plan
+  none
+}
+
+// What would have happened before today that doesn't happen now, which is how a change is noticed.
+pub fn Timeline.consequences(self, change: Change) -> List<Entry> {
+  story = world_at(@plan, today).story
+  other_story = world_at(@plan.after(change), today).story
+
+  // A find makes little sense without the line before it, so whole moments are kept.
+  moments = other_story.filter(entry => not story.has(entry)).map(entry => entry.time)
+  other_story.filter(entry => moments.has(entry.time))
+}
