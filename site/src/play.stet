@@ -1,0 +1,57 @@
+// The page's state: the game, and the swing's flight from one stop to the next.
+import ./rules/game { Game }
+import ./rules/swing { Stop }
+
+const flight_milliseconds = 1500.0
+
+pub var game = Game()
+
+// She keeps swinging until she gets here.
+pub var goal = Stop.rest
+
+// The game is already at the stop that she's flying to. `progress` is 1 once she has got there.
+pub var came_from = Stop.rest
+pub var progress = 1.0
+
+pub live stop = @game.swing.stop
+pub live is_moving = @progress < 1.0 or @stop != @goal
+
+pub live today = @game.scene(:rest)
+pub live scene = @game.scene(@stop)
+pub live last_scene = @game.scene(@came_from)
+
+pub fn prefers_stillness() -> Bool { Window.matches_media("(prefers-reduced-motion: reduce)") }
+
+pub fn swing_to(to: Stop) { @goal = to }
+
+pub fn pump() {
+  if @goal.pumped() is some(higher) { swing_to(higher) }
+}
+
+pub fn drag_feet() {
+  if @goal.slowed() is some(lower) { swing_to(lower) }
+}
+
+pub fn swing_back() { swing_to(:back(@goal.reach() else :hour)) }
+
+pub fn swing_forward() { swing_to(:front(@goal.reach() else :hour)) }
+
+task fly {
+  run while @is_moving
+
+  var last_frame = await Window.next_frame()
+  loop {
+    if @progress >= 1.0 { take_off() }
+    now = await Window.next_frame()
+    step = if prefers_stillness() { 1.0 } else { (now - last_frame) / flight_milliseconds }
+    last_frame = now
+    @progress = min(@progress + step, 1.0)
+    if not @is_moving { return }
+  }
+}
+
+fn take_off() {
+  @came_from = @stop
+  @game.advance(@goal)
+  @progress = 0.0
+}

@@ -1,0 +1,33 @@
+.controls { display: grid; grid-template-columns: repeat(4, 1fr); gap: 0.5rem }
+.controls button { min-height: 2.9rem; font-size: 1rem }
+.controls button:not(.primary) { background: #2b3250; border-color: #454e75; color: var(--paper) }
+.controls button:not(.primary):hover:enabled { background: #394268 }
+.controls .primary { background: var(--gold); border-color: var(--gold); color: #3a2a0c }
+.controls .primary:hover:enabled { background: #ffdf94 }
+
+.ruler { display: grid; grid-template-columns: repeat(6, 1fr) 1.3fr repeat(6, 1fr); gap: 0.2rem }
+
+.mark {
+  position: relative;
+  padding: 0.55rem 0;
+  border-radius: 0.5rem;
+  font-size: 0.85rem;
+  text-align: center;
+  white-space: nowrap;
+  color: var(--tone, var(--paper));
+  background: #ffffff0d;
+}
+
+.mark.past { --tone: var(--past) }
+.mark.future { --tone: var(--future) }
+.mark:hover:enabled { background: #ffffff26 }
+.mark:disabled { opacity: 0.4 }
+.mark.mirror { box-shadow: inset 0 0 0 2px var(--tone) }
+.mark[aria-current="time"]:is(:enabled, :disabled) { background: var(--tone, var(--paper)); color: var(--night); font-weight: 700 }
+
+@media (max-width: 36rem) {
+  .controls { grid-template-columns: 1fr 1fr }
+  .controls button:is(:first-child, :last-child) { order: -1 }
+  .ruler { gap: 1px; grid-template-columns: repeat(6, 1fr) 1.7fr repeat(6, 1fr) }
+  .mark { font-size: 0.7rem; line-height: 1.15; white-space: normal; word-spacing: 100vw }
+}

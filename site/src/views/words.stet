@@ -1,0 +1,15 @@
+// Wording that several views share.
+import ../rules/swing { Stop }
+
+pub fn capitalize(text: Str) -> Text { text[..1].upper_ascii() + text[1..] }
+
+pub fn title_of(stop: Stop) -> Text {
+  match stop {
+    :rest => "Today"
+    :back(reach) => "{capitalize(reach.span)} ago"
+    :front(reach) => "{capitalize(reach.span)} from now"
+  }
+}
+
+expect title_of(:back(:hour)) == "An hour ago"
+expect title_of(:front(:ten_years)) == "Ten years from now"
