@@ -17,9 +17,9 @@ pub fn along_rope(angle: F64, distance: F64) -> (F64, F64) {
 pub fn paint_swing(pen: Pen, angle: F64, stretch: F64, seconds: F64) {
   pen.oval(along_rope(angle, rope).0, 944, 58.0 - 24.0 * angle.abs(), 9, "rgb(60 40 30 / 0.22)")
   pen.at(pivot_x, pivot_y, turn: -angle, () => {
-    pen.at(0, rope, scale: 1.15, () => paint_wren(pen, stretch, seconds))
+    pen.at(-18, rope, scale: 1.15, () => paint_wren(pen, stretch, seconds))
     pen.line(0, 0, 0, rope, 4, "#f3e6c8")
-    pen.disc(0, rope - 84.0, 7.5, skin)
+    pen.disc(0, rope - 72.0, 7.5, skin)
   })
 
   pen.disc(pivot_x, pivot_y, 15, "#1f5c66")
@@ -40,7 +40,7 @@ fn paint_wren(pen: Pen, stretch: F64, seconds: F64) {
   kick = mix(0.55, -1.35, (stretch + 1.0) / 2.0)
   lean = mix(0.05, -0.34, (stretch + 1.0) / 2.0)
   paint_leg(pen, kick + 0.22 + 0.08 * (seconds * 2.0).sin(), "#2f3a5c")
-  pen.rounded(-28, 0, 56, 9, 4, "#7a4a30")
+  pen.rounded(-28, 0, 62, 9, 4, "#7a4a30")
   paint_leg(pen, kick, "#41507c")
   pen.at(-6, -8, turn: lean, () => {
     paint_scarf(pen, seconds)
@@ -51,7 +51,7 @@ fn paint_wren(pen: Pen, stretch: F64, seconds: F64) {
 
   // Her hand stays on the rope, wherever her shoulder goes.
   (shoulder_x, shoulder_y) = (-6.0 + 54.0 * lean.sin(), -8.0 - 54.0 * lean.cos())
-  pen.stroke("M{shoulder_x} {shoulder_y}Q{shoulder_x / 2.0 + 12.0} -40 1 -68", 11, "#e5a823")
+  pen.stroke("M{shoulder_x} {shoulder_y}Q{shoulder_x / 2.0 + 12.0} -36 15 -60", 11, "#e5a823")
 }
 
 fn paint_leg(pen: Pen, turn: F64, color: Str) {

@@ -1,13 +1,19 @@
 // One whole view of the street. It depends only on the street's visible facts, and on `seconds`,
 // which moves the clouds, the smoke and the like.
 import ../rules/street { Street }
+import ./bakery { paint_bakery }
+import ./cottage { paint_cottage }
 import ./land
+import ./library { paint_library }
 import ./pen { Pen }
 
 pub fn paint_street(pen: Pen, street: Street, seconds: F64) {
   land.paint_sky(pen, street, seconds)
   land.paint_distance(pen, street)
   land.paint_ground(pen)
+  paint_cottage(pen, street, seconds)
+  paint_bakery(pen, street, seconds)
+  paint_library(pen, street)
   paint_weather(pen, street, seconds)
 }
 
