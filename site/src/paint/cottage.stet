@@ -110,6 +110,11 @@ fn paint_bicycle(pen: Pen) {
 fn paint_occupant(pen: Pen, street: Street) {
   sight = street.look(:finch) else return
   paint_person(pen, 196, 584, likeness(sight))
+  if sight == :finch_reading {
+    pen.shape("M196 536l-19-8v24l19 7l19-7v-24z", scarlet)
+    pen.stroke("M178 527l18 8l18-8", 3, cream)
+  }
+
   if sight != :finch_old { return }
   if street.has(:storm) {
     pen.line(212, 548, 204, 466, 3, ink)
@@ -124,8 +129,8 @@ fn paint_occupant(pen: Pen, street: Street) {
 }
 
 table likeness(sight: Sight) -> Person {
-  :finch_boy => Person { coat: "#5f7f4f", hair: "#b5652f", size: 0.72 }
-  :finch_man => Person { coat: "#5f7f4f", hair: "#b5652f" }
-  :finch_old => Person { coat: "#5f7f4f", hair: "#eeeae2", size: 0.96 }
-  else       => Person { coat: "#7a5fb0", hair: "#b5652f", size: 0.94 }
+  :finch_boy                   => Person { coat: "#5f7f4f", hair: "#b5652f", size: 0.72 }
+  :finch_man                   => Person { coat: "#5f7f4f", hair: "#b5652f" }
+  :finch_old or :finch_reading => Person { coat: "#5f7f4f", hair: "#eeeae2", size: 0.96 }
+  else                         => Person { coat: "#7a5fb0", hair: "#b5652f", size: 0.94 }
 }

@@ -17,7 +17,7 @@ pub fn along_rope(angle: F64, distance: F64) -> (F64, F64) {
 pub fn paint_swing(pen: Pen, angle: F64, stretch: F64, seconds: F64) {
   pen.oval(along_rope(angle, rope).0, 944, 58.0 - 24.0 * angle.abs(), 9, "rgb(60 40 30 / 0.22)")
   pen.at(pivot_x, pivot_y, turn: -angle, () => {
-    pen.at(-18, rope, scale: 1.15, () => paint_wren(pen, stretch, seconds))
+    pen.at(-18, rope, scale: 1.15, () => paint_wren(pen, angle, stretch, seconds))
     pen.line(0, 0, 0, rope, 4, "#f3e6c8")
     pen.disc(0, rope - 72.0, 7.5, skin)
   })
@@ -36,9 +36,11 @@ pub fn paint_frame(pen: Pen) {
 }
 
 // The origin is the middle of the seat.
-fn paint_wren(pen: Pen, stretch: F64, seconds: F64) {
+fn paint_wren(pen: Pen, angle: F64, stretch: F64, seconds: F64) {
   kick = mix(0.55, -1.35, (stretch + 1.0) / 2.0)
-  lean = mix(0.05, -0.34, (stretch + 1.0) / 2.0)
+
+  // She leans back to pump, but holds her head up however high she goes.
+  lean = mix(0.0, -0.4, (stretch + 1.0) / 2.0) + 0.26 * angle
   paint_leg(pen, kick + 0.22 + 0.08 * (seconds * 2.0).sin(), "#2f3a5c")
   pen.rounded(-28, 0, 62, 9, 4, "#7a4a30")
   paint_leg(pen, kick, "#41507c")

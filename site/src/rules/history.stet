@@ -98,11 +98,15 @@ fn happen(edit world: World, event: Event, plan: Plan) {
       world.grow(:willow_young, :willow_grown)
     }
     :clock_cleaned => {
-      world.show_all([:clock_open, :slate_loose, :van_parked])
+      world.show_all([:clock_open, :slate_loose, :van_parked, :finch_reading])
       world.open(:clock, :librarian, "The library clock is opened for cleaning.")
     }
     :visit_ten_years => visit(edit world, :ten_years, plan)
-    :van_rolls => turning_points.van_rolls(edit world)
+    :van_rolls => {
+      turning_points.van_rolls(edit world)
+      world.remove_all([:van, :clock])
+      world.show(:finch_old)
+    }
     :capsule_at_fifty => turning_points.capsule_at_fifty(edit world)
     :bench_ordered => turning_points.bench_ordered(edit world)
     :door_repainted => world.remove_all([:door])

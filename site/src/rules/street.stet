@@ -50,6 +50,7 @@ pub table Sight   | feature: Feature | fact: Str {
   finch_boy       | :finch           | "A boy stands outside the cottage."
   finch_man       | :finch           | "Young Mr Finch is outside his cottage."
   finch_old       | :finch           | "Old Mr Finch is outside his cottage."
+  finch_reading   | :finch           | "Mr Finch is walking home with a library book."
   finch_heir      | :finch           | "Mr Finch's granddaughter is outside the cottage."
   dog_home        | :dog             | "Biscuit the dog is in the garden."
   dog_lost        | :dog             | "Biscuit is gone from the garden."
@@ -102,6 +103,9 @@ pub table Sight   | feature: Feature | fact: Str {
   flyover         | :fate            | "A motorway runs over the roofs."
   party           | :fate            | "The street is strung with lanterns."
 }
+
+// The lasting marks of what can go wrong. A street that has any is too weak to stop the motorway.
+pub const wounds: List<Sight> = [:cottage_boarded, :bakery_closed, :car_park, :roof_fallen, :flood]
 
 pub data Street { sights: Map<Feature, Sight> = Map() }
 

@@ -1,16 +1,11 @@
 // The events that can go more than one way.
-import ./street { Sight }
+import ./street { wounds }
 import ./world { World }
-
-// A street with any of these in it has too few friends left to stop the motorway.
-const wounds: List<Sight> = [:cottage_boarded, :bakery_closed, :car_park, :roof_fallen, :flood]
 
 pub fn van_rolls(edit world: World) {
   if world.street.has(:van_parked) {
     world.open(:wall, :brook, "A milk van rolls into the wall, which is rebuilt stone for stone.")
   }
-
-  world.remove_all([:van, :clock])
 }
 
 pub fn capsule_at_fifty(edit world: World) {
