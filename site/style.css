@@ -41,11 +41,32 @@ main { display: grid; grid-template-columns: minmax(0, 1fr) var(--leaf-width); g
 /* The leaf of the storybook takes its height from the picture, and scrolls. */
 .leaf {
   contain: size;
+  display: flex;
+  flex-direction: column;
+  gap: 0.7rem;
   overflow-y: auto;
   padding: 1.25rem;
   border-radius: 0.9rem;
   background: var(--paper);
   color: #33282c;
+}
+
+.leaf > * { flex: none; animation: appear 0.35s }
+.leaf :is(h2, h3, p) { margin-block: 0 }
+.leaf h2, dialog h2 { font: italic 400 1.75rem/1.15 var(--font-heading) }
+
+h3 { font-size: 0.75rem; font-weight: 700; letter-spacing: 0.08em; text-transform: uppercase; color: #7d6546 }
+
+.prose { font: 1.05rem/1.42 var(--font-heading) }
+.rushing { font-style: italic; color: #7d6546 }
+.rule { padding: 0.7rem 0.9rem; border-radius: 0.6rem; background: #ffe9a8; font: 1.05rem/1.42 var(--font-heading) }
+.facts { margin: 0.3rem 0 0; padding-left: 1.2rem; font-size: 0.9rem }
+.leaf .next { margin-top: auto; font-size: 0.9rem; font-weight: 700; color: #a03d20 }
+
+@keyframes appear { from { opacity: 0 } }
+
+@media (prefers-reduced-motion: reduce) {
+  .leaf > * { animation: none }
 }
 
 @media (max-width: 56rem) {

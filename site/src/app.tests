@@ -32,3 +32,22 @@ test "pumps in mid-air add up, and dragging her feet brings her back to today" {
   swing(tab, "A week ago")
   expect heading(tab) == "A week ago"
 }
+
+test "left alone, each future shows its trouble and how it came about" {
+  tab = open_page()
+  swing(tab, "Pump higher")
+  expect tab.texts(css(".happenings li")) == [
+    "In 40 minutes. The storm breaks, and Mr Finch opens his umbrella.",
+    "In 50 minutes. Thunder cracks. Biscuit bolts through the open gate, and keeps running.",
+  ]
+  var headlines = tab.texts(css(".outlook h3"))
+  for _ in 0..5 {
+    swing(tab, "Pump higher")
+    headlines += tab.texts(css(".outlook h3"))
+  }
+
+  expect headlines == [
+    "Biscuit is lost", "The bakery has closed", "The green is a car park", "The library is a ruin",
+    "The street is flooded", "The motorway has come",
+  ]
+}

@@ -1,5 +1,7 @@
 // The page's state: the game, and the swing's flight from one stop to the next.
+import ./rules/calendar { Reach }
 import ./rules/game { Game }
+import ./rules/prospects { is_rescued }
 import ./rules/swing { Stop }
 
 const flight_milliseconds = 1500.0
@@ -15,6 +17,9 @@ pub var progress = 1.0
 
 pub live stop = @game.swing.stop
 pub live is_moving = @progress < 1.0 or @stop != @goal
+
+pub live plan = @game.timeline.plan
+pub live rescued = Reach.all.filter(reach => is_rescued(@plan, reach))
 
 pub live today = @game.scene(:rest)
 pub live scene = @game.scene(@stop)

@@ -1,9 +1,8 @@
 // The accepted changes. This is the only place where a change is accepted or refused.
 import ./calendar { today }
-import ./history { street_at, world_at }
+import ./history { street_at }
 import ./plan { Change, Plan }
 import ./street { Feature, Street }
-import ./world { Entry }
 
 // The view from the playground today, before she altered anything.
 pub fn first_today() -> Street { street_at(Plan {}, today) }
@@ -54,14 +53,4 @@ pub fn Timeline.alter(edit self, change: Change) -> Refusal? {
   if not broken.is_empty() { return Refusal { change, would_be, broken } }
   @plan = plan
   none
-}
-
-// What would have happened before today that doesn't happen now, which is how a change is noticed.
-pub fn Timeline.consequences(self, change: Change) -> List<Entry> {
-  story = world_at(@plan, today).story
-  other_story = world_at(@plan.after(change), today).story
-
-  // A find makes little sense without the line before it, so whole moments are kept.
-  moments = other_story.filter(entry => not story.has(entry)).map(entry => entry.time)
-  other_story.filter(entry => moments.has(entry.time))
 }

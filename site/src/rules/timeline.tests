@@ -1,5 +1,6 @@
 import ./helpers { deed, hide, plan_of, solution, take_back }
 import ./plan { Chance }
+import ./prospects { consequences }
 
 // The facts that a change would break after those before it, which all have to be accepted.
 fn broken_by(change: Change, after: [Change] = []) -> List<Feature> {
@@ -41,13 +42,6 @@ test "the capsule can stay buried once something else pays for the bench" {
   expect broken_by(hide(:seeds, :old_clock), after: paid) == [Feature.roses, Feature.bench]
 }
 
-test "a refusal's consequences tell how the change would be noticed" {
-  expect Timeline().consequences(hide(:letter, :old_umbrella)).map(entry => entry.words) == [
-    "There's a shower, and Mr Finch opens his umbrella.",
-    "He reads your letter twice, and goes to shut his gate.",
-  ]
-}
-
 test "a saved plan is taken only if it leaves today alone" {
   expect Timeline.of(plan_of(solution())) is not none
   expect Timeline.of(plan_of([deed(:label)])) is none
@@ -61,7 +55,7 @@ test "every refusal has something to tell, and no play is a dead end" (picks: Li
     if timeline.alter(change) is none {
       undoing.push(before)
     } else {
-      expect not timeline.consequences(change).is_empty()
+      expect not consequences(timeline.plan, change).is_empty()
     }
   }
 

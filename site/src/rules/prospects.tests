@@ -1,0 +1,31 @@
+import ./calendar { describe }
+import ./helpers { deed, hide, plan_of, solution }
+
+fn rescued(changes: [Change]) -> List<Reach> {
+  Reach.all.filter(reach => is_rescued(plan_of(changes), reach))
+}
+
+fn outline(changes: [Change], reach: Reach) -> List<(Text, Bool)> {
+  diary(plan_of(changes), reach).map(happening => (describe(happening.time), happening.is_hers))
+}
+
+expect rescued([]).is_empty()
+expect rescued([hide(:savings, :bottom_sack), hide(:savings, :umbrella)]) == [Reach.week]
+expect rescued(solution()) == Reach.all
+
+test "a diary begins where the lower swing's left off" {
+  expect outline([], :hour) == [("In 40 minutes", false), ("In 50 minutes", false)]
+  expect outline([hide(:seeds, :bottom_sack)], :week) == [("In 5 days", true), ("In 6 days", false)]
+}
+
+test "a diary also follows this swing's changes, however early they come to light" {
+  expect outline([deed(:van), hide(:seeds, :wall)], :thirty_years)
+    == [("In 8 years", true), ("In 15 years", false), ("In 30 years", true)]
+  expect outline([hide(:savings, :old_clock)], :thirty_years)[0] == ("10 years ago", true)
+}
+
+test "a refusal's consequences tell how the change would be noticed" {
+  expect consequences(Plan {}, hide(:letter, :old_umbrella)).map(happening => happening.words) == [
+    "There's a shower, and Mr Finch opens his umbrella. He reads your letter twice, and goes to shut his gate.",
+  ]
+}

@@ -1,0 +1,29 @@
+// The leaf for the front of a swing.
+import icons { Icon }
+import ../play
+import ../rules/calendar { Reach }
+import ../rules/prospects { diary }
+import ./happenings { Happenings }
+import ./script { headline, rescued_scene, troubled_scene }
+
+pub view Future(reach: Reach) {
+  live is_rescued = play.rescued.has(reach)
+  live happenings = diary(play.plan, reach)
+
+  <section class="outlook" class.rescued={@is_rescued}>
+    <h3>
+      <Icon name={if @is_rescued { icons.sun } else { icons.cloud_rain }}/>
+      {headline(reach, @is_rescued)}
+    </h3>
+    <p>
+      {if @is_rescued { rescued_scene(reach) } else { troubled_scene(reach) }}
+    </p>
+  </section>
+  <h3>"How it came about"</h3>
+  <Happenings happenings={@happenings}/>
+  if not @is_rescued {
+    <p class="next">"Swing back {reach.span}, and see what you can do."</p>
+  } else if reach.higher() is some(higher) {
+    <p class="next">"Pump higher to see {higher.span} ahead."</p>
+  }
+}

@@ -1,0 +1,21 @@
+// The storybook's leaf beside the picture, which tells of the time that she's swinging to.
+import ../play
+import ./future { Future }
+import ./present { Present }
+import ./script { past_scene }
+import ./words { title_of }
+
+pub view Leaf() {
+  <article class="leaf light" aria-busy={play.is_moving} aria-labelledby="leaf-title" tabindex="0">
+    <h2 id="leaf-title" aria-live="polite">{title_of(play.goal)}</h2>
+    if play.is_moving {
+      <p class="prose rushing">"The wind goes past her ears…"</p>
+    } else {
+      match play.stop {
+        :rest => <Present/>
+        :back(reach) => <p class="prose">{past_scene(reach)}</p>
+        :front(reach) => <Future reach={reach}/>
+      }
+    }
+  </article>
+}
