@@ -35,8 +35,7 @@ main { display: grid; grid-template-columns: minmax(0, 1fr) var(--leaf-width); g
 
 .playground { display: grid; gap: 0.75rem; align-content: start }
 
-.stage { position: relative; border-radius: 0.9rem; overflow: hidden; box-shadow: 0 0.5rem 2rem #0007 }
-.stage canvas { display: block; width: 100%; height: auto }
+.toasts { --toasts-inset: 0.5rem auto auto 50%; translate: -50% }
 
 /* The leaf of the storybook takes its height from the picture, and scrolls. */
 .leaf {

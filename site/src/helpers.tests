@@ -1,8 +1,8 @@
 import test_tabs { BrowserTab, becomes_true, css, open_tab }
 
 // Few frames are drawn, which makes the swings quick to test.
-pub fn open_page() -> BrowserTab {
-  tab = open_tab("/")
+pub fn open_page(browser: Str = "main") -> BrowserTab {
+  tab = open_tab("/", browser: browser)
   tab.set_frame_rate(2)
   tab
 }
@@ -18,3 +18,11 @@ pub fn swing(tab: BrowserTab, button: Str) {
 }
 
 pub fn heading(tab: BrowserTab) -> Text { tab.texts(css(".leaf h2")).join("|") }
+
+// Looks at a thing in the past, presses one of its buttons, and waits for any swing that follows.
+pub fn alter(tab: BrowserTab, thing: Str, button: Str) {
+  if tab.attribute(thing, "aria-expanded") != "true" { tab.click(thing) }
+  swing(tab, button)
+}
+
+pub fn headline(tab: BrowserTab) -> Text { tab.texts(css(".outlook h3")).join("|") }

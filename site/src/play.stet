@@ -1,8 +1,11 @@
 // The page's state: the game, and the swing's flight from one stop to the next.
+import widgets/toasts
 import ./rules/calendar { Reach }
 import ./rules/game { Game }
 import ./rules/prospects { is_rescued }
+import ./rules/plan { Chance, Change }
 import ./rules/swing { Stop }
+import ./rules/timeline { Refusal }
 
 const flight_milliseconds = 1500.0
 
@@ -14,6 +17,10 @@ pub var goal = Stop.rest
 // The game is already at the stop that she's flying to. `progress` is 1 once she has got there.
 pub var came_from = Stop.rest
 pub var progress = 1.0
+
+// The thing in the past that she's looking at, and the refusal that's being shown.
+pub var chosen: Chance? = none
+pub var refusal: Refusal? = none
 
 pub live stop = @game.swing.stop
 pub live is_moving = @progress < 1.0 or @stop != @goal
@@ -41,6 +48,23 @@ pub fn swing_back() { swing_to(:back(@goal.reach() else :hour)) }
 
 pub fn swing_forward() { swing_to(:front(@goal.reach() else :hour)) }
 
+pub fn choose(chance: Chance?) { @chosen = chance }
+
+// An accepted change sends her forward, to see what came of it.
+pub fn alter(change: Change) {
+  if @is_moving { return }
+  match @game.alter(change) {
+    :accepted => {
+      toasts.show("Accepted. Today looks exactly the same.", kind: :success, duration: 3s)
+      swing_forward()
+    }
+    :refused(refused) => @refusal = refused
+    :out_of_reach => {}
+  }
+}
+
+pub fn dismiss_refusal() { @refusal = none }
+
 task fly {
   run while @is_moving
 
@@ -56,6 +80,7 @@ task fly {
 }
 
 fn take_off() {
+  @chosen = none
   @came_from = @stop
   @game.advance(@goal)
   @progress = 0.0

@@ -49,6 +49,10 @@ pub table Chance | reach: Reach  | opening: Opening {
   capsule        | :sixty_years  | :hide_in(:capsule)
 }
 
+pub fn chances_at(reach: Reach) -> List<Chance> {
+  Chance.all.filter(chance => chance.reach == reach)
+}
+
 pub type Act = hide(Gift) | do_deed
 
 pub fn Chance.allows(self, act: Act) -> Bool { (@opening is :deed(_)) == (act == :do_deed) }

@@ -25,6 +25,17 @@
 .mark.mirror { box-shadow: inset 0 0 0 2px var(--tone) }
 .mark[aria-current="time"]:is(:enabled, :disabled) { background: var(--tone, var(--paper)); color: var(--night); font-weight: 700 }
 
+.mark:is(.troubled, .rescued)::after {
+  position: absolute;
+  inset: -0.45rem -0.1rem auto auto;
+  width: 1.05rem;
+  border-radius: 50%;
+  font: 700 0.7rem/1.05rem var(--font-sans);
+}
+
+.mark.troubled::after { content: "!"; background: #d9402f; color: #fff }
+.mark.rescued::after { content: "✓"; background: var(--gold); color: var(--night) }
+
 @media (max-width: 36rem) {
   .controls { grid-template-columns: 1fr 1fr }
   .controls button:is(:first-child, :last-child) { order: -1 }

@@ -32,11 +32,14 @@ pub view Ruler() {
 
 view Mark(stop: Stop) {
   live is_reached = stop.time().abs() <= (play.game.swing.highest?.minutes else 0)
+  live is_troubled = @is_reached and stop is :front(reach) and not play.rescued.has(reach)
 
   <button
     class="plain mark"
     class.past={stop is :back(_)}
     class.future={stop is :front(_)}
+    class.troubled={@is_troubled}
+    class.rescued={stop is :front(reach) and play.rescued.has(reach)}
     class.mirror={stop != play.goal and stop.reach() == play.goal.reach()}
     aria-label={title_of(stop)}
     aria-current={if stop == play.goal { "time" } else { "false" }}

@@ -2,7 +2,7 @@
 import ../play
 import ./future { Future }
 import ./present { Present }
-import ./script { past_scene }
+import ./past { Past }
 import ./words { title_of }
 
 pub view Leaf() {
@@ -13,7 +13,7 @@ pub view Leaf() {
     } else {
       match play.stop {
         :rest => <Present/>
-        :back(reach) => <p class="prose">{past_scene(reach)}</p>
+        :back(reach) => <Past reach={reach}/>
         :front(reach) => <Future reach={reach}/>
       }
     }

@@ -1,6 +1,8 @@
 // The canvas, which is painted afresh on every frame.
 import browser
-import ../paint/pen { Pen }
+import ../paint/pen { Pen, height, width }
+import ../rules/plan { Chance, chances_at }
+import ./clues { pin_of }
 import ../paint/picture { paint_picture, pose_between }
 import ../play
 import ./words { title_of }
@@ -15,7 +17,30 @@ pub view Stage() {
       aria-label="Linnet Street from the swing. {title_of(play.stop)}."
       on.mount={await animate(element)}
     ></canvas>
+    if not play.is_moving and play.stop is :back(reach) {
+      for i, chance in chances_at(reach) key chance { <PinButton chance={chance} number={i + 1}/> }
+    }
   </div>
+}
+
+view PinButton(chance: Chance, number: Int) {
+  live pin = pin_of(chance)
+
+  <button
+    class="plain pin"
+    class.altered={play.plan.act(chance) is not none}
+    style.left="{100.0 * @pin.x / width}%"
+    style.top="{100.0 * @pin.y / height}%"
+    aria-label="Look at {number}: {@pin.name}"
+    aria-pressed={play.chosen == chance}
+    on.click={
+      play.choose(chance)
+      await next_draw()
+      Window.focus("chance-{chance.name}")
+    }
+  >
+    {number}
+  </button>
 }
 
 fn animate(canvas: HTMLCanvasElement) {

@@ -1,0 +1,17 @@
+.chances { display: grid; gap: 0.4rem; margin: 0; padding: 0; list-style: none }
+
+li { margin: 0; border: 1px solid #e2d3b4; border-radius: 0.6rem; background: #fffdf7 }
+li:hover, li.open { border-color: #a03d20 }
+
+.thing { display: flex; align-items: center; gap: 0.6rem; width: 100%; padding: 0.5rem 0.65rem; font-weight: 600; text-align: start }
+
+.numeral { flex: none; width: 1.5rem; border-radius: 50%; font-size: 0.8rem; line-height: 1.5rem; text-align: center; color: #fff; background: #a03d20 }
+.tag { margin-left: auto; padding: 0.1rem 0.5rem; border-radius: 1rem; font-size: 0.75rem; white-space: nowrap; background: var(--gold) }
+
+.clue { padding: 0 0.65rem; font: italic 1rem/1.35 var(--font-heading) }
+
+.acts { display: flex; gap: 0.35rem; padding: 0.6rem 0.65rem 0.65rem }
+.acts button { flex: 1; gap: 0.3rem; padding-inline: 0.3rem; min-height: 2.5rem; background: #ffe9a8; border-color: #dcb858 }
+.acts button:hover:enabled { background: var(--gold) }
+
+.link { margin: 0 0.65rem 0.6rem; font-size: 0.85rem }

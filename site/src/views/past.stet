@@ -1,0 +1,68 @@
+// The leaf for the back of a swing, where one thing can be altered.
+import icons { Icon }
+import ../play
+import ../rules/calendar { Reach }
+import ../rules/plan { Act, Chance, Change, Gift, chances_at }
+import ./clues { clue, pin_of }
+import ./script { past_scene }
+
+pub view Past(reach: Reach) {
+  <p class="prose">{past_scene(reach)}</p>
+  <h3>"Alter one thing"</h3>
+  <ol class="chances">
+    for i, chance in chances_at(reach) key chance { <Thing chance={chance} number={i + 1}/> }
+  </ol>
+}
+
+view Thing(chance: Chance, number: Int) {
+  live is_open = play.chosen == chance
+  live act = play.plan.act(chance)
+
+  <li class.open={@is_open}>
+    <button
+      id="chance-{chance.name}"
+      class="plain thing"
+      aria-label={pin_of(chance).name}
+      aria-expanded={@is_open}
+      on.click={play.choose(if @is_open { none } else { chance })}
+    >
+      <span class="numeral">{number}</span>
+      {pin_of(chance).name}
+      if @act is some(act) {
+        <span class="tag">
+          {if act is :hide(gift) { gift.label } else { "Altered" }}
+        </span>
+      }
+    </button>
+    if @is_open { <Choices chance={chance} current={@act}/> }
+  </li>
+}
+
+view Choices(chance: Chance, current: Act?) {
+  <p class="clue">{clue(chance)}</p>
+  <div class="acts">
+    for act in chance.acts() key act {
+      change = Change { chance, act }
+      <button
+        aria-label={change.describe()}
+        disabled={act == current}
+        on.click={play.alter(change)}
+      >
+        if act is :hide(gift) { <GiftIcon gift={gift}/>{gift.label} } else { {change.describe()} }
+      </button>
+    }
+  </div>
+  if current is not none {
+    <button class="link" on.click={play.alter(Change { chance, act: none })}>
+      "Put it back as it was"
+    </button>
+  }
+}
+
+view GiftIcon(gift: Gift) {
+  match gift {
+    :letter => <Icon name={icons.mail}/>
+    :savings => <Icon name={icons.coins}/>
+    :seeds => <Icon name={icons.sprout}/>
+  }
+}

@@ -1,0 +1,50 @@
+import test_tabs { css }
+import ../helpers { alter, heading, headline, open_page, swing, wait_for_swing }
+
+with test_tabs
+
+const hide_letter = "Hide a letter in Mr Finch's umbrella"
+
+test "a hidden letter is accepted, and the future is told afresh" {
+  tab = open_page()
+  swing(tab, "Swing back")
+  tab.click("Look at 3: The furled umbrella")
+  expect tab.is_focused("The furled umbrella")
+  tab.click(hide_letter)
+  expect tab.is_visible("Accepted. Today looks exactly the same.")
+
+  // Nothing else can be altered on the way forward.
+  expect tab.count(css(".pin")) == 0 and tab.count(css(".thing")) == 0
+  wait_for_swing(tab)
+  expect heading(tab) == "An hour from now" and headline(tab) == "Biscuit is safe"
+  expect tab.texts(css(".hers b")) == ["In 40 minutes.", "In 50 minutes."]
+  expect tab.attribute(css(".mark.rescued"), "aria-label") == "An hour from now"
+}
+
+test "a refusal shows the fact that would break, and leaves her free to try again" {
+  tab = open_page()
+  swing(tab, "Swing back")
+  alter(tab, "The letterbox", "Hide savings in Mr Finch's letterbox")
+  expect tab.texts(css(".is span")) == ["There's no bicycle at the cottage."]
+  expect tab.texts(css(".would-be span")) == ["A red bicycle leans on Mr Finch's fence."]
+  expect tab.texts(css("dialog .happenings b")) == ["30 minutes ago."]
+
+  tab.press("escape")
+  expect heading(tab) == "An hour ago" and tab.count(css(".tag")) == 0
+  alter(tab, "The furled umbrella", hide_letter)
+  expect headline(tab) == "Biscuit is safe"
+}
+
+test "swapping a gift or putting it back undoes its rescue" {
+  for button in ["Hide seeds in Mr Finch's umbrella", "Put it back as it was"] {
+    tab = open_page(browser: button)
+    swing(tab, "Swing back")
+    alter(tab, "The furled umbrella", hide_letter)
+    swing(tab, "Swing back")
+    expect tab.texts(css(".tag")) == ["A letter"]
+    tab.click("The furled umbrella")
+    expect tab.is_disabled(hide_letter)
+    swing(tab, button)
+    expect headline(tab) == "Biscuit is lost" and tab.count(css(".mark.troubled")) == 1
+  }
+}
