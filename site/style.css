@@ -74,3 +74,6 @@ h3 { font-size: 0.75rem; font-weight: 700; letter-spacing: 0.08em; text-transfor
   main { grid-template-columns: minmax(0, 1fr) }
   .leaf { contain: none }
 }
+
+dialog.light { background: var(--paper); color: #33282c }
+dialog.light > * + * { margin-top: 0.9rem }

@@ -1,4 +1,4 @@
-import test_tabs { css }
+import test_tabs { TestColor, css }
 import ../helpers { alter, heading, headline, open_page, swing, wait_for_swing }
 
 with test_tabs
@@ -28,6 +28,13 @@ test "a refusal shows the fact that would break, and leaves her free to try agai
   expect tab.texts(css(".is span")) == ["There's no bicycle at the cottage."]
   expect tab.texts(css(".would-be span")) == ["A red bicycle leans on Mr Finch's fence."]
   expect tab.texts(css("dialog .happenings b")) == ["30 minutes ago."]
+
+  // The bicycle's crossbar is in the second picture alone.
+  crossbar = TestColor { r: 217, g: 64, b: 47, a: 255 }
+  box = tab.bounding_box(css(".would-be canvas"))
+  (x, y) = (box.width * 0.39, box.height * 0.573)
+  expect tab.color_at(css(".would-be canvas"), x, y) == crossbar
+  expect tab.color_at(css(".is canvas"), x, y) != crossbar
 
   tab.press("escape")
   expect heading(tab) == "An hour ago" and tab.count(css(".tag")) == 0

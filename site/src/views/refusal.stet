@@ -1,6 +1,10 @@
 // Shows why a change was refused: the fact of today that would break, and how.
+import browser
 import widgets/dialog
+import ../paint/close_up { close_up_height, close_up_width, paint_close_up }
+import ../paint/pen { Pen }
 import ../play
+import ../rules/street { Feature, Street }
 import ../rules/prospects { consequences }
 import ../rules/timeline { Refusal }
 import ./happenings { Happenings }
@@ -17,12 +21,13 @@ pub view RefusalDialog(refusal: Refusal) {
     </hgroup>
     for feature in refusal.broken {
       <div class="comparison">
-        <figure class="is">
-          <figcaption><b>"Today"</b><span>{play.today.fact(feature)}</span></figcaption>
-        </figure>
-        <figure class="would-be">
-          <figcaption><b>"It would be"</b><span>{refusal.would_be.fact(feature)}</span></figcaption>
-        </figure>
+        <CloseUp class="is" caption="Today" street={play.today} feature={feature}/>
+        <CloseUp
+          class="would-be"
+          caption="It would be"
+          street={refusal.would_be}
+          feature={feature}
+        />
       </div>
     }
     <Happenings happenings={consequences(play.plan, refusal.change)}/>
@@ -32,4 +37,20 @@ pub view RefusalDialog(refusal: Refusal) {
       </button>
     </footer>
   </dialog.Dialog>
+}
+
+view CloseUp(caption: Str, street: Street, feature: Feature, ...figure) {
+  <figure ...>
+    <canvas
+      width="{close_up_width}"
+      height="{close_up_height}"
+      aria-hidden="true"
+      on.mount={
+        if element.get_context("2d") is some(context) {
+          paint_close_up(Pen { context }, street, feature)
+        }
+      }
+    ></canvas>
+    <figcaption><b>{caption}</b><span>{street.fact(feature)}</span></figcaption>
+  </figure>
 }

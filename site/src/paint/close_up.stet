@@ -1,0 +1,42 @@
+// A close look at one feature of the street, for comparing two todays.
+import ../rules/street { Feature, Street }
+import ./pen { Pen, height, width }
+import ./scene { paint_street }
+
+pub const close_up_width = 600.0
+pub const close_up_height = 375.0
+
+// The middle of a feature, and how much of the picture's width it takes to show it.
+table frame_of(feature: Feature) -> (F64, F64, F64) {
+  :sky or :skyline or :fate or :brook => (800, 500, 1600)
+  :finch or :door or :cottage         => (150, 480, 400)
+  :dog or :gate or :bicycle           => (310, 525, 240)
+  :sunflowers                         => (280, 480, 320)
+  :bakery or :sacks                   => (535, 495, 330)
+  :window_boxes or :bunting           => (535, 335, 330)
+  :green or :caravan or :sign         => (790, 480, 380)
+  :kite or :birdhouse                 => (820, 330, 460)
+  :roof or :banner                    => (1130, 345, 380)
+  :clock                              => (1107, 216, 260)
+  :roses                              => (1110, 460, 420)
+  :wall or :van                       => (1350, 570, 400)
+  :elm or :willow                     => (1400, 340, 800)
+  :bench or :slide or :campaign       => (330, 800, 680)
+  :capsule or :cherry or :wren        => (1280, 830, 640)
+}
+
+pub fn paint_close_up(pen: Pen, street: Street, feature: Feature) {
+  (x, y, across) = frame_of(feature)
+  scale = close_up_width / across
+  down = close_up_height / scale
+  left = (x - across / 2.0).clamp(0.0, width - across)
+  top = (y - down / 2.0).clamp(0.0, height - down)
+  pen.at(-left * scale, -top * scale, scale: scale, () => paint_street(pen, street, 0))
+}
+
+test "every frame fits inside the picture" {
+  for feature in Feature.all {
+    across = frame_of(feature).2
+    expect across <= width and across * close_up_height / close_up_width <= height
+  }
+}
