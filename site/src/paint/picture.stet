@@ -16,7 +16,7 @@ pub fn angle_of(stop: Stop) -> F64 {
   }
 }
 
-fn rise(reach: Reach) -> F64 { (18.0 + 12.5 * F64(Int(reach))).to_radians() }
+fn rise(reach: Reach) -> F64 { (26.0 + 11.0 * F64(Int(reach))).to_radians() }
 
 // Where she is between two stops. `near` is the one on her side of the arc, and `depth` is how far
 // she has risen toward it, from 0 to 1.

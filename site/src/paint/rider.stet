@@ -28,7 +28,7 @@ pub fn paint_swing(pen: Pen, angle: F64, stretch: F64, seconds: F64) {
 
 pub fn paint_frame(pen: Pen) {
   for side in [-1.0, 1.0] {
-    foot = pivot_x + side * 150.0
+    foot = pivot_x + side * 112.0
     pen.oval(foot, 953, 24, 7, "rgb(60 40 30 / 0.25)")
     pen.line(pivot_x, pivot_y, foot, 950, 13, "#1f5c66")
     pen.line(pivot_x - 2.0, pivot_y, foot - 2.0, 948, 4, "#3c8a92")

@@ -111,7 +111,7 @@ table sight_from(finder: Finder, gift: Gift) -> Sight? {
 
 table news_of(finder: Finder, gift: Gift) -> Str {
   :finch           | :letter  => "He reads your letter twice, and goes to shut his gate."
-  :finch           | :savings => "He finds your savings, and orders the red bicycle that he always wanted."
+  :finch           | :savings => "He finds your savings, and buys the red bicycle that he always wanted."
   :finch           | :seeds   => "Your seeds spill along his wall, and sunflowers shoot up."
   :baker           | :letter  => "Your letter can't pay her rent, but it cheers her into hanging bunting."
   :baker           | :savings => "She finds your savings. They pay the rent, with enough over for an awning."

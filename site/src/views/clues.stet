@@ -1,30 +1,30 @@
-// How each chance is shown: its name, its pin's place in the picture, and what she notices about
+// How each chance is shown: its name, the spot that its pin points at, and what she notices about
 // it.
 import ../rules/plan { Chance }
 
 pub data Pin { name: Str, x: F64, y: F64 }
 
 pub table pin_of(chance: Chance) -> Pin {
-  :gate         => Pin { name: "The garden gate", x: 332, y: 548 }
-  :letterbox    => Pin { name: "The letterbox", x: 400, y: 478 }
-  :umbrella     => Pin { name: "The furled umbrella", x: 66, y: 530 }
-  :old_umbrella => Pin { name: "The furled umbrella", x: 66, y: 530 }
-  :top_sack     => Pin { name: "The top flour sack", x: 514, y: 506 }
-  :bottom_sack  => Pin { name: "The bottom flour sack", x: 514, y: 590 }
-  :grass        => Pin { name: "The open grass", x: 742, y: 524 }
-  :caravan      => Pin { name: "Under the caravan", x: 868, y: 540 }
-  :sign         => Pin { name: "The council's sign", x: 712, y: 388 }
-  :book         => Pin { name: "Mr Finch's library book", x: 140, y: 530 }
-  :slate        => Pin { name: "The slipped slate", x: 1204, y: 274 }
-  :clock        => Pin { name: "The library clock", x: 1172, y: 200 }
-  :van          => Pin { name: "The milk van", x: 1400, y: 640 }
-  :paint        => Pin { name: "Mr Finch's paint", x: 133, y: 500 }
-  :old_clock    => Pin { name: "The library clock", x: 1172, y: 200 }
-  :wall         => Pin { name: "The half-built wall", x: 1350, y: 490 }
-  :bank         => Pin { name: "The bank of the brook", x: 1500, y: 500 }
-  :sapling      => Pin { name: "The elm sapling", x: 1388, y: 404 }
-  :label        => Pin { name: "The capsule's label", x: 1125, y: 736 }
-  :capsule      => Pin { name: "The time capsule", x: 1240, y: 810 }
+  :gate         => Pin { name: "The garden gate", x: 326, y: 566 }
+  :letterbox    => Pin { name: "The letterbox", x: 404, y: 530 }
+  :umbrella     => Pin { name: "The furled umbrella", x: 92, y: 556 }
+  :old_umbrella => Pin { name: "The furled umbrella", x: 92, y: 556 }
+  :top_sack     => Pin { name: "The top flour sack", x: 488, y: 514 }
+  :bottom_sack  => Pin { name: "The bottom flour sack", x: 488, y: 582 }
+  :grass        => Pin { name: "The open grass", x: 722, y: 532 }
+  :caravan      => Pin { name: "Under the caravan", x: 884, y: 540 }
+  :sign         => Pin { name: "The council's sign", x: 748, y: 468 }
+  :book         => Pin { name: "Mr Finch's library book", x: 212, y: 556 }
+  :slate        => Pin { name: "The slipped slate", x: 1218, y: 350 }
+  :clock        => Pin { name: "The library clock", x: 1132, y: 240 }
+  :van          => Pin { name: "The milk van", x: 1360, y: 640 }
+  :paint        => Pin { name: "Mr Finch's paint", x: 142, y: 540 }
+  :old_clock    => Pin { name: "The library clock", x: 1132, y: 240 }
+  :wall         => Pin { name: "The half-built wall", x: 1356, y: 530 }
+  :bank         => Pin { name: "The bank of the brook", x: 1492, y: 528 }
+  :sapling      => Pin { name: "The elm sapling", x: 1400, y: 486 }
+  :label        => Pin { name: "The capsule's label", x: 1160, y: 826 }
+  :capsule      => Pin { name: "The time capsule", x: 1266, y: 894 }
 }
 
 pub fn clue(chance: Chance) -> Str {

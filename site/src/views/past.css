@@ -3,7 +3,7 @@
 li { margin: 0; border: 1px solid #e2d3b4; border-radius: 0.6rem; background: #fffdf7 }
 li:hover, li.open { border-color: #a03d20 }
 
-.thing { display: flex; align-items: center; gap: 0.6rem; width: 100%; padding: 0.5rem 0.65rem; font-weight: 600; text-align: start }
+.thing { display: flex; align-items: center; justify-content: start; gap: 0.6rem; width: 100%; padding: 0.5rem 0.65rem; font-weight: 600; text-align: start }
 
 .numeral { flex: none; width: 1.5rem; border-radius: 50%; font-size: 0.8rem; line-height: 1.5rem; text-align: center; color: #fff; background: #a03d20 }
 .tag { margin-left: auto; padding: 0.1rem 0.5rem; border-radius: 1rem; font-size: 0.75rem; white-space: nowrap; background: var(--gold) }

@@ -4,13 +4,13 @@ canvas { display: block; width: 100%; height: auto }
 
 .pin {
   position: absolute;
-  translate: -50% -50%;
+  transform-origin: 0 0;
   display: grid;
   place-items: center;
   width: clamp(1.2rem, 3.3cqw, 2.4rem);
   aspect-ratio: 1;
   padding: 0;
-  border-radius: 50%;
+  border-radius: 0 50% 50% 50%;
   font-size: clamp(0.7rem, 1.7cqw, 1.2rem);
   font-weight: 700;
   line-height: 1;
