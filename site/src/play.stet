@@ -34,7 +34,10 @@ pub live last_scene = @game.scene(@came_from)
 
 pub fn prefers_stillness() -> Bool { Window.matches_media("(prefers-reduced-motion: reduce)") }
 
-pub fn swing_to(to: Stop) { @goal = to }
+pub fn swing_to(to: Stop) {
+  @goal = to
+  fly()
+}
 
 pub fn pump() {
   if @goal.pumped() is some(higher) { swing_to(higher) }
@@ -65,17 +68,16 @@ pub fn alter(change: Change) {
 
 pub fn dismiss_refusal() { @refusal = none }
 
-task fly {
-  run while @is_moving
+action fly() {
+  skip if running
 
   var last_frame = await Window.next_frame()
-  loop {
+  while @is_moving {
     if @progress >= 1.0 { take_off() }
     now = await Window.next_frame()
     step = if prefers_stillness() { 1.0 } else { (now - last_frame) / flight_milliseconds }
     last_frame = now
     @progress = min(@progress + step, 1.0)
-    if not @is_moving { return }
   }
 }
 
