@@ -25,4 +25,4 @@ pub fn alter(tab: BrowserTab, thing: Str, button: Str) {
   swing(tab, button)
 }
 
-pub fn headline(tab: BrowserTab) -> Text { tab.texts(css(".outlook h3")).join("|") }
+pub fn outlook(tab: BrowserTab) -> Text { tab.texts(css(".outlook h3")).join("|") }

@@ -4,6 +4,7 @@ import ../play
 import ../rules/calendar { Reach }
 import ../rules/prospects { diary }
 import ./happenings { Happenings }
+import ./hints { Hints }
 import ./script { headline, rescued_scene, troubled_scene }
 
 pub view Future(reach: Reach) {
@@ -22,6 +23,7 @@ pub view Future(reach: Reach) {
   <h3>"How it came about"</h3>
   <Happenings happenings={@happenings}/>
   if not @is_rescued {
+    <Hints reach={reach}/>
     <p class="next">"Swing back {reach.span}, and see what you can do."</p>
   } else if reach.higher() is some(higher) {
     <p class="next">"Pump higher to see {higher.span} ahead."</p>

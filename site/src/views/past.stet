@@ -4,7 +4,8 @@ import ../play
 import ../rules/calendar { Reach }
 import ../rules/plan { Act, Chance, Change, Gift, chances_at }
 import ./clues { clue, pin_of }
-import ./script { past_scene }
+import ./hints { Hints }
+import ./script { headline, past_scene }
 
 pub view Past(reach: Reach) {
   <p class="prose">{past_scene(reach)}</p>
@@ -12,6 +13,10 @@ pub view Past(reach: Reach) {
   <ol class="chances">
     for i, chance in chances_at(reach) key chance { <Thing chance={chance} number={i + 1}/> }
   </ol>
+  if not play.rescued.has(reach) {
+    <h3>"To put right: {headline(reach, false)}"</h3>
+    <Hints reach={reach}/>
+  }
 }
 
 view Thing(chance: Chance, number: Int) {

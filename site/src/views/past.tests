@@ -1,5 +1,5 @@
 import test_tabs { TestColor, css }
-import ../helpers { alter, heading, headline, open_page, swing, wait_for_swing }
+import ../helpers { alter, heading, outlook, open_page, swing, wait_for_swing }
 
 with test_tabs
 
@@ -16,7 +16,7 @@ test "a hidden letter is accepted, and the future is told afresh" {
   // Nothing else can be altered on the way forward.
   expect tab.count(css(".pin")) == 0 and tab.count(css(".thing")) == 0
   wait_for_swing(tab)
-  expect heading(tab) == "An hour from now" and headline(tab) == "Biscuit is safe"
+  expect heading(tab) == "An hour from now" and outlook(tab) == "Biscuit is safe"
   expect tab.texts(css(".hers b")) == ["In 40 minutes.", "In 50 minutes."]
   expect tab.attribute(css(".mark.rescued"), "aria-label") == "An hour from now"
 }
@@ -39,7 +39,7 @@ test "a refusal shows the fact that would break, and leaves her free to try agai
   tab.press("escape")
   expect heading(tab) == "An hour ago" and tab.count(css(".tag")) == 0
   alter(tab, "The furled umbrella", hide_letter)
-  expect headline(tab) == "Biscuit is safe"
+  expect outlook(tab) == "Biscuit is safe"
 }
 
 test "swapping a gift or putting it back undoes its rescue" {
@@ -52,6 +52,6 @@ test "swapping a gift or putting it back undoes its rescue" {
     tab.click("The furled umbrella")
     expect tab.is_disabled(hide_letter)
     swing(tab, button)
-    expect headline(tab) == "Biscuit is lost" and tab.count(css(".mark.troubled")) == 1
+    expect outlook(tab) == "Biscuit is lost" and tab.count(css(".mark.troubled")) == 1
   }
 }
