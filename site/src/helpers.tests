@@ -20,7 +20,7 @@ pub fn swing(tab: BrowserTab, button: Str) {
 pub fn heading(tab: BrowserTab) -> Text { tab.texts(css(".leaf h2")).join("|") }
 
 // Looks at a thing in the past, presses one of its buttons, and waits for any swing that follows.
-pub fn alter(tab: BrowserTab, thing: Str, button: Str) {
+pub fn tamper(tab: BrowserTab, thing: Str, button: Str) {
   if tab.attribute(thing, "aria-expanded") != "true" { tab.click(thing) }
   swing(tab, button)
 }

@@ -1,7 +1,8 @@
 // The page's state: the game, and the swing's flight from one stop to the next.
+import storage
 import widgets/toasts
 import ./rules/calendar { Reach }
-import ./rules/game { Game }
+import ./rules/bookmark { Bookmark }
 import ./rules/prospects { is_rescued }
 import ./rules/plan { Chance, Change }
 import ./rules/swing { Stop }
@@ -9,7 +10,9 @@ import ./rules/timeline { Refusal }
 
 const flight_milliseconds = 1500.0
 
-pub var game = Game()
+live bookmark = storage.slot("bookmark", Bookmark {}, on.outside_change: resume())
+
+pub var game = @bookmark.value.resume()
 
 // She keeps swinging until she gets here.
 pub var goal = Stop.rest
@@ -58,6 +61,7 @@ pub fn alter(change: Change) {
   if @is_moving { return }
   match @game.alter(change) {
     :accepted => {
+      save()
       toasts.show("Accepted. Today looks exactly the same.", kind: :success, duration: 3s)
       swing_forward()
     }
@@ -86,4 +90,20 @@ fn take_off() {
   @came_from = @stop
   @game.advance(@goal)
   @progress = 0.0
+  save()
+}
+
+fn save() {
+  latest = Bookmark.of(@game)
+  if latest != @bookmark.value { @bookmark.set(latest) }
+}
+
+// Takes up the saved game with the swing at rest, as when another tab has played on.
+fn resume() {
+  @game = @bookmark.value.resume()
+  @goal = :rest
+  @came_from = :rest
+  @progress = 1.0
+  @chosen = none
+  @refusal = none
 }

@@ -1,4 +1,5 @@
 // The story's time, which is counted in minutes from today. The past is negative.
+import json { Json }
 
 pub const today = 0
 pub const hour = 60
@@ -16,6 +17,8 @@ pub table Reach | minutes: Int | span: Str      | short_span: Str {
   thirty_years  | 30 * year    | "thirty years" | "30 yr"
   sixty_years   | 60 * year    | "sixty years"  | "60 yr"
 }
+
+pub Reach is Json
 
 // Every swing leaves today, and a higher one goes further.
 claim every low: Reach {

@@ -1,4 +1,5 @@
 // What she can alter in the past, and a record of what she has.
+import json { Json }
 import ./calendar { Reach }
 
 // A place where a thing can lie hidden until something opens it.
@@ -75,6 +76,11 @@ pub fn Change.describe(self) -> Text {
 
 // The act that stands for each chance that she has taken.
 pub data Plan { acts: Map<Chance, Act> = Map() }
+
+pub Plan is Json
+pub Chance is Json
+pub Act is Json
+pub Gift is Json
 
 pub fn Plan.act(self, chance: Chance) -> Act? { @acts.get(chance) }
 

@@ -1,5 +1,5 @@
 import test_tabs { css }
-import ../helpers { alter, open_page, swing }
+import ../helpers { tamper, open_page, swing }
 
 with test_tabs
 
@@ -17,6 +17,6 @@ test "hints come one at a time, belong to one trouble, and go once it's mended" 
   expect tab.texts(css(".hints p"))[2] == "An hour ago, hide a letter in the umbrella."
   expect tab.count(css(".hints button")) == 0
 
-  alter(tab, "The furled umbrella", "Hide a letter in Mr Finch's umbrella")
+  tamper(tab, "The furled umbrella", "Hide a letter in Mr Finch's umbrella")
   expect tab.count(css(".hints")) == 0
 }

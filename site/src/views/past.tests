@@ -1,5 +1,5 @@
 import test_tabs { TestColor, css }
-import ../helpers { alter, heading, outlook, open_page, swing, wait_for_swing }
+import ../helpers { tamper, heading, outlook, open_page, swing, wait_for_swing }
 
 with test_tabs
 
@@ -24,7 +24,7 @@ test "a hidden letter is accepted, and the future is told afresh" {
 test "a refusal shows the fact that would break, and leaves her free to try again" {
   tab = open_page()
   swing(tab, "Swing back")
-  alter(tab, "The letterbox", "Hide savings in Mr Finch's letterbox")
+  tamper(tab, "The letterbox", "Hide savings in Mr Finch's letterbox")
   expect tab.texts(css(".is span")) == ["There's no bicycle at the cottage."]
   expect tab.texts(css(".would-be span")) == ["A red bicycle leans on Mr Finch's fence."]
   expect tab.texts(css("dialog .happenings b")) == ["30 minutes ago."]
@@ -38,7 +38,7 @@ test "a refusal shows the fact that would break, and leaves her free to try agai
 
   tab.press("escape")
   expect heading(tab) == "An hour ago" and tab.count(css(".tag")) == 0
-  alter(tab, "The furled umbrella", hide_letter)
+  tamper(tab, "The furled umbrella", hide_letter)
   expect outlook(tab) == "Biscuit is safe"
 }
 
@@ -46,7 +46,7 @@ test "swapping a gift or putting it back undoes its rescue" {
   for button in ["Hide seeds in Mr Finch's umbrella", "Put it back as it was"] {
     tab = open_page(browser: button)
     swing(tab, "Swing back")
-    alter(tab, "The furled umbrella", hide_letter)
+    tamper(tab, "The furled umbrella", hide_letter)
     swing(tab, "Swing back")
     expect tab.texts(css(".tag")) == ["A letter"]
     tab.click("The furled umbrella")

@@ -1,0 +1,52 @@
+import test_tabs { BrowserTab, css, wait }
+import ./helpers { tamper, heading, open_page, outlook, swing }
+
+with test_tabs
+
+fn save_biscuit(tab: BrowserTab) {
+  swing(tab, "Swing back")
+  tamper(tab, "The furled umbrella", "Hide a letter in Mr Finch's umbrella")
+}
+
+test "her changes and her height outlast a reload" {
+  tab = open_page()
+  save_biscuit(tab)
+  swing(tab, "Pump higher")
+  tab.reload()
+  expect heading(tab) == "Today"
+  expect not tab.is_disabled("A week ago") and tab.is_disabled("A year ago")
+  swing(tab, "An hour from now")
+  expect outlook(tab) == "Biscuit is safe"
+}
+
+test "two tabs build on each other's changes, even with a refusal open in one" {
+  first = open_page()
+  second = open_page()
+  swing(second, "Swing back")
+  tamper(second, "The garden gate", "Shut the gate")
+  expect second.count(css("dialog")) == 1
+  save_biscuit(first)
+  expect second.count(css("dialog")) == 0
+
+  swing(second, "An hour from now")
+  swing(second, "Pump higher")
+  swing(second, "Swing back")
+  tamper(second, "The bottom flour sack", "Hide savings in the bottom flour sack")
+  wait(1s)
+  expect first.count(css(".mark.rescued")) == 2 and second.count(css(".mark.rescued")) == 2
+}
+
+fn outlook_from_saved(text: Str) -> Text {
+  tab = open_page(browser: text)
+  tab.store(:local, "bookmark", text)
+  tab.reload()
+  swing(tab, "Pump higher")
+  outlook(tab)
+}
+
+test "a saved change is dropped if it would show today, or can't be read" {
+  expect outlook_from_saved(`{"plan":{"acts":[["umbrella",{"hide":"letter"}]]}}`)
+    == "Biscuit is safe"
+  expect outlook_from_saved(`{"plan":{"acts":[["gate","do_deed"]]}}`) == "Biscuit is lost"
+  expect outlook_from_saved("torn") == "Biscuit is lost"
+}
