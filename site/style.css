@@ -30,6 +30,7 @@ body { background: var(--night) }
 
 .page > header { display: flex; flex-wrap: wrap; align-items: center; gap: 0.25rem 0.5rem }
 .page > header h1 { margin: 0 auto 0 0; font-size: 1.75rem; font-style: italic; font-weight: 400 }
+.score { margin: 0 0.5rem; color: var(--gold) }
 
 main { display: grid; grid-template-columns: minmax(0, 1fr) var(--leaf-width); gap: 1rem }
 

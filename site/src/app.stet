@@ -1,18 +1,32 @@
+import icons { Icon }
+import widgets/dialog
 import widgets/toasts
+import ./play
+import ./rules/calendar { Reach }
 import ./views/controls { Controls, Ruler }
 import ./views/leaf { Leaf }
-import ./views/stage { Stage }
-import ./play
+import ./views/notebook { Notebook }
 import ./views/refusal { RefusalDialog }
+import ./views/stage { Stage }
 
 view Page() {
+  var shows_notebook = false
+
   <div class="page dark">
-    <header><h1>"Higher on the Swing"</h1></header>
+    <header>
+      <h1>"Higher on the Swing"</h1>
+      <p class="score">"{play.rescued.size} of {Reach.all.size} put right"</p>
+      <button class="ghost" on.click={@shows_notebook = true}>
+        <Icon name={icons.notebook_pen}/>"Notebook"
+      </button>
+    </header>
     <main>
       <div class="playground"><Stage/><Ruler/><Controls/></div>
       <Leaf/>
     </main>
     if play.refusal is some(refusal) { <RefusalDialog refusal={refusal}/> }
+    if @shows_notebook { <Notebook on.close={@shows_notebook = false}/> }
+    <dialog.ConfirmDialog/>
     <toasts.ToastList/>
   </div>
 }

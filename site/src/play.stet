@@ -3,7 +3,7 @@ import storage
 import widgets/toasts
 import ./rules/calendar { Reach }
 import ./rules/bookmark { Bookmark }
-import ./rules/prospects { is_rescued }
+import ./rules/prospects { is_rescued, surprises }
 import ./rules/plan { Chance, Change }
 import ./rules/swing { Stop }
 import ./rules/timeline { Refusal }
@@ -13,6 +13,9 @@ const flight_milliseconds = 1500.0
 live bookmark = storage.slot("bookmark", Bookmark {}, on.outside_change: resume())
 
 pub var game = @bookmark.value.resume()
+
+// The surprises that she has seen, whether or not their causes still stand.
+pub var seen = @bookmark.value.seen
 
 // She keeps swinging until she gets here.
 pub var goal = Stop.rest
@@ -83,6 +86,18 @@ action fly() {
     last_frame = now
     @progress = min(@progress + step, 1.0)
   }
+
+  look_around()
+}
+
+fn look_around() {
+  for sight in surprises {
+    if not @scene.has(sight) or @seen.has(sight) { continue }
+    @seen.push(sight)
+    toasts.show("A surprise! {sight.fact}")
+  }
+
+  save()
 }
 
 fn take_off() {
@@ -93,14 +108,20 @@ fn take_off() {
   save()
 }
 
+pub fn start_over() {
+  @bookmark.set(Bookmark {})
+  resume()
+}
+
 fn save() {
-  latest = Bookmark.of(@game)
+  latest = Bookmark.of(@game, seen: @seen)
   if latest != @bookmark.value { @bookmark.set(latest) }
 }
 
 // Takes up the saved game with the swing at rest, as when another tab has played on.
 fn resume() {
   @game = @bookmark.value.resume()
+  @seen = @bookmark.value.seen
   @goal = :rest
   @came_from = :rest
   @progress = 1.0

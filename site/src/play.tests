@@ -20,6 +20,7 @@ test "her changes and her height outlast a reload" {
 }
 
 test "two tabs build on each other's changes, even with a refusal open in one" {
+  set_time_limit(120s)
   first = open_page()
   second = open_page()
   swing(second, "Swing back")

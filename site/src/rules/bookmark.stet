@@ -3,13 +3,14 @@ import json { Json }
 import ./calendar { Reach }
 import ./game { Game }
 import ./plan { Plan }
+import ./street { Sight }
 import ./timeline { Timeline }
 
-pub data Bookmark { plan: Plan = Plan {}, highest: Reach? = none }
+pub data Bookmark { plan: Plan = Plan {}, highest: Reach? = none, seen: List<Sight> = [] }
 pub Bookmark is Json
 
-pub fn Bookmark.of(game: Game) -> Bookmark {
-  Bookmark { plan: game.timeline.plan, highest: game.swing.highest }
+pub fn Bookmark.of(game: Game, seen: [Sight] = []) -> Bookmark {
+  Bookmark { plan: game.timeline.plan, highest: game.swing.highest, seen }
 }
 
 // A bookmark may have been edited, so its changes are put to the same test as any others. If they

@@ -18,6 +18,12 @@ pub fn is_rescued(plan: Plan, reach: Reach) -> Bool {
   not street_at(plan, reach.minutes).has(trouble_at(reach))
 }
 
+// The sights that rescue nothing, but that only her changes can bring about.
+pub const surprises: List<Sight> = [
+  :bicycle, :sunflowers, :bunting, :window_boxes, :kite, :birdhouse, :roses, :pink_door, :slide,
+  :cherry,
+]
+
 // One moment of the story. It's hers if it wouldn't have gone this way without her.
 pub data Happening { key time: Int, words: Text, is_hers: Bool }
 

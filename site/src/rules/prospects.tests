@@ -1,4 +1,6 @@
 import ./calendar { describe }
+import ./plan { Chance }
+import ./timeline { Timeline }
 import ./helpers { deed, hide, plan_of, solution }
 
 fn rescued(changes: [Change]) -> List<Reach> {
@@ -28,4 +30,19 @@ test "a refusal's consequences tell how the change would be noticed" {
   expect consequences(Plan {}, hide(:letter, :old_umbrella)).map(happening => happening.words) == [
     "There's a shower, and Mr Finch opens his umbrella. He reads your letter twice, and goes to shut his gate.",
   ]
+}
+
+test "every surprise can be seen from the swing, by changing one thing in a saved street" {
+  var seen = Set<Sight>()
+  for chance in Chance.all {
+    for act in chance.acts() {
+      plan = plan_of(solution() + [Change { chance, act }])
+      if Timeline.of(plan) is none { continue }
+      for time in [-chance.reach.minutes, chance.reach.minutes] {
+        seen.extend(surprises.filter(sight => street_at(plan, time).has(sight)))
+      }
+    }
+  }
+
+  expect seen == Set.of(surprises)
 }

@@ -1,5 +1,6 @@
 // All that can be seen from the playground at one time. The painter is given nothing else about the
 // story, so a thing that isn't in a Street is hidden.
+import json { Json }
 
 // A part of the view. `absent` is the fact that holds when the street has no sight of it.
 pub table Feature | absent: Str {
@@ -103,6 +104,8 @@ pub table Sight   | feature: Feature | fact: Str {
   flyover         | :fate            | "A motorway runs over the roofs."
   party           | :fate            | "The street is strung with lanterns."
 }
+
+pub Sight is Json
 
 // The lasting marks of what can go wrong. A street that has any is too weak to stop the motorway.
 pub const wounds: List<Sight> = [:cottage_boarded, :bakery_closed, :car_park, :roof_fallen, :flood]

@@ -42,6 +42,8 @@ pub type Swing {
 
 pub fn Swing.new(highest: Reach? = none) -> Swing { Swing { highest } }
 
+pub fn Swing.has_reached(self, reach: Reach) -> Bool { reach.minutes <= (@highest?.minutes else 0) }
+
 // The highest that the next swing can be. A new height takes a pump of its own.
 pub fn Swing.limit(self) -> Reach {
   highest = @highest else return :hour

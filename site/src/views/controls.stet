@@ -31,7 +31,7 @@ pub view Ruler() {
 }
 
 view Mark(stop: Stop) {
-  live is_reached = stop.time().abs() <= (play.game.swing.highest?.minutes else 0)
+  live is_reached = stop.reach().map(reach => play.game.swing.has_reached(reach)) else true
   live is_troubled = @is_reached and stop is :front(reach) and not play.rescued.has(reach)
 
   <button

@@ -1,0 +1,13 @@
+.notebook { width: min(38rem, 100vw - 1rem); max-width: none }
+
+h3, p { margin-bottom: 0 }
+
+.swing { display: grid; grid-template-columns: 3fr 2fr; gap: 0.4rem; margin-top: 0.4rem }
+.swing h3 { margin-top: 0; font-size: 0.68rem }
+.swing p { margin-top: 0; font: 1rem/1.3 var(--font-heading) }
+
+.cause, .effect { padding: 0.4rem 0.7rem; border-radius: 0.5rem; background: #f1e5ca }
+.effect { background: #e3e1e4 }
+.effect.rescued { background: #ffe9a8 }
+
+.surprises { margin: 0.3rem 0 0; padding-left: 1.2rem; font-size: 0.9rem }

@@ -1,0 +1,64 @@
+// Wren's notebook, which lists every change that stands.
+import widgets/dialog
+import ../play
+import ../rules/calendar { Reach }
+import ../rules/prospects { surprises }
+import ./script { headline }
+import ./words { title_of }
+
+pub view Notebook(on.close) {
+  live reached = Reach.all.filter(reach => play.game.swing.has_reached(reach))
+
+  action start_over() {
+    skip if running
+
+    detail = "Every change will be undone, and the street will go wrong again."
+    if await dialog.confirm(
+      "Start over?",
+      detail: detail,
+      accept: "Undo it all",
+      is_destructive: true,
+    ) {
+      play.start_over()
+      await on.close()
+    }
+  }
+
+  <dialog.Dialog class="notebook light" aria-labelledby="notebook-title" on.close={on.close()}>
+    <h2 id="notebook-title">"Wren's notebook"</h2>
+    if @reached.is_empty() {
+      <p class="prose">"It's blank so far. Pump the swing to fill it."</p>
+    }
+    for reach in @reached { <Swing reach={reach}/> }
+    <h3>"Surprises seen: {play.seen.size} of {surprises.size}"</h3>
+    if play.seen.is_empty() {
+      <p class="muted">"The wrong gift in the right place can still come to something."</p>
+    }
+    <ul class="surprises">
+      for sight in play.seen { <li>{sight.fact}</li> }
+    </ul>
+    <footer>
+      <button class="ghost" disabled={@reached.is_empty()} on.click={start_over()}>
+        "Start over"
+      </button>
+      <button class="primary" autofocus on.click={on.close()}>"Back to the swing"</button>
+    </footer>
+  </dialog.Dialog>
+}
+
+view Swing(reach: Reach) {
+  live changes = play.plan.changes().filter(change => change.chance.reach == reach)
+  live is_rescued = play.rescued.has(reach)
+
+  <div class="swing">
+    <div class="cause">
+      <h3>{title_of(:back(reach))}</h3>
+      if @changes.is_empty() { <p class="muted">"Nothing altered"</p> }
+      for change in @changes key change.chance { <p>{change.describe()}</p> }
+    </div>
+    <div class="effect" class.rescued={@is_rescued}>
+      <h3>{title_of(:front(reach))}</h3>
+      <p>{headline(reach, @is_rescued)}</p>
+    </div>
+  </div>
+}

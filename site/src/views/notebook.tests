@@ -1,0 +1,40 @@
+import test_tabs { css }
+import ../helpers { heading, open_page, swing, tamper }
+
+with test_tabs
+
+test "the notebook lists each change beside its future, and a surprise outlasts its cause" {
+  tab = open_page()
+  swing(tab, "Swing back")
+  tamper(tab, "The furled umbrella", "Hide seeds in Mr Finch's umbrella")
+  swing(tab, "Swing back")
+  tamper(tab, "The furled umbrella", "Hide a letter in Mr Finch's umbrella")
+  swing(tab, "Pump higher")
+  tab.reload()
+  expect tab.is_visible("1 of 6 put right")
+
+  tab.click("Notebook")
+  expect tab.texts(css(".cause p")) == ["Hide a letter in Mr Finch's umbrella", "Nothing altered"]
+  expect tab.texts(css(".effect p")) == ["Biscuit is safe", "The bakery has closed"]
+  expect tab.is_visible("Surprises seen: 1 of 10")
+  expect tab.texts(css(".surprises li")) == ["Sunflowers stand by Mr Finch's wall."]
+}
+
+test "starting over asks first, and works in mid-air" {
+  tab = open_page()
+  swing(tab, "Swing back")
+  tamper(tab, "The furled umbrella", "Hide a letter in Mr Finch's umbrella")
+  tab.click("Pump higher")
+  tab.click("Notebook")
+  tab.click("Start over")
+  tab.click("Cancel")
+  expect tab.is_visible("1 of 6 put right")
+
+  tab.click("Start over")
+  swing(tab, "Undo it all")
+  expect heading(tab) == "Today" and tab.is_disabled("An hour ago")
+  tab.reload()
+  expect tab.is_visible("0 of 6 put right")
+  tab.click("Notebook")
+  expect tab.is_visible("It's blank so far. Pump the swing to fill it.")
+}
