@@ -1,6 +1,7 @@
 import icons { Icon }
 import widgets/dialog
 import widgets/toasts
+import ./chimes
 import ./play
 import ./rules/calendar { Reach }
 import ./views/controls { Controls, Ruler }
@@ -18,6 +19,14 @@ view Page() {
       <p class="score">"{play.rescued.size} of {Reach.all.size} put right"</p>
       <button class="ghost" on.click={@shows_notebook = true}>
         <Icon name={icons.notebook_pen}/>"Notebook"
+      </button>
+      <button
+        class="ghost icon"
+        aria-label="Sound"
+        aria-pressed={chimes.is_on}
+        on.click={chimes.toggle()}
+      >
+        <Icon name={if chimes.is_on { icons.volume_2 } else { icons.volume_x }}/>
       </button>
     </header>
     <main>

@@ -51,3 +51,11 @@ test "left alone, each future shows its trouble and how it came about" {
     "The street is flooded", "The motorway has come",
   ]
 }
+
+test "the sound stays off once it's been turned off" {
+  tab = open_page()
+  expect tab.attribute("Sound", "aria-pressed") == "true"
+  tab.click("Sound")
+  tab.reload()
+  expect tab.attribute("Sound", "aria-pressed") == "false"
+}

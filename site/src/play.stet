@@ -2,6 +2,7 @@
 import storage
 import widgets/toasts
 import ./rules/calendar { Reach }
+import ./chimes
 import ./rules/bookmark { Bookmark }
 import ./rules/prospects { is_rescued, surprises }
 import ./rules/plan { Chance, Change }
@@ -65,10 +66,14 @@ pub fn alter(change: Change) {
   match @game.alter(change) {
     :accepted => {
       save()
+      chimes.accept()
       toasts.show("Accepted. Today looks exactly the same.", kind: :success, duration: 3s)
       swing_forward()
     }
-    :refused(refused) => @refusal = refused
+    :refused(refused) => {
+      @refusal = refused
+      chimes.refuse()
+    }
     :out_of_reach => {}
   }
 }
@@ -85,6 +90,7 @@ action fly() {
     step = if prefers_stillness() { 1.0 } else { (now - last_frame) / flight_milliseconds }
     last_frame = now
     @progress = min(@progress + step, 1.0)
+    if @progress >= 1.0 { chimes.arrive(@stop) }
   }
 
   look_around()
