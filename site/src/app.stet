@@ -4,7 +4,7 @@ import widgets/toasts
 import ./chimes
 import ./play
 import ./rules/calendar { Reach }
-import ./views/controls { Controls, Ruler }
+import ./views/controls { Controls, Ruler, press_key }
 import ./views/leaf { Leaf }
 import ./views/notebook { Notebook }
 import ./views/refusal { RefusalDialog }
@@ -13,7 +13,7 @@ import ./views/stage { Stage }
 view Page() {
   var shows_notebook = false
 
-  <div class="page dark">
+  <div class="page dark" on.keydown={press_key(event)}>
     <header>
       <h1>"Higher on the Swing"</h1>
       <p class="score">"{play.rescued.size} of {Reach.all.size} put right"</p>

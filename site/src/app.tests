@@ -59,3 +59,23 @@ test "the sound stays off once it's been turned off" {
   tab.reload()
   expect tab.attribute("Sound", "aria-pressed") == "false"
 }
+
+test "the arrow keys work the swing, but not from behind a dialog" {
+  tab = open_page()
+  for (key, title) in [
+    ("up", "An hour from now"), ("up", "A week from now"), ("down", "An hour from now"),
+    ("left", "An hour ago"),
+  ] {
+    tab.press(key)
+    wait_for_swing(tab)
+    expect heading(tab) == title
+  }
+
+  tab.click("The garden gate")
+  tab.click("Shut the gate")
+  tab.press("right")
+  expect heading(tab) == "An hour ago"
+  tab.click("Try something else")
+  tab.press("right")
+  expect heading(tab) == "An hour from now"
+}

@@ -46,18 +46,6 @@ pub fn swing_to(to: Stop) {
   fly()
 }
 
-pub fn pump() {
-  if @goal.pumped() is some(higher) { swing_to(higher) }
-}
-
-pub fn drag_feet() {
-  if @goal.slowed() is some(lower) { swing_to(lower) }
-}
-
-pub fn swing_back() { swing_to(:back(@goal.reach() else :hour)) }
-
-pub fn swing_forward() { swing_to(:front(@goal.reach() else :hour)) }
-
 pub fn choose(chance: Chance?) { @chosen = chance }
 
 // An accepted change sends her forward, to see what came of it.
@@ -68,7 +56,7 @@ pub fn alter(change: Change) {
       save()
       chimes.accept()
       toasts.show("Accepted. Today looks exactly the same.", kind: :success, duration: 3s)
-      swing_forward()
+      swing_to(:front(change.chance.reach))
     }
     :refused(refused) => {
       @refusal = refused

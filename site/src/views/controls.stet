@@ -1,24 +1,57 @@
-// The buttons that move the swing, and the ruler of all the times that it can reach.
+// The buttons and keys that move the swing, and the ruler of all the times that it can reach.
 import icons { Icon }
+import widgets/shortcuts
 import ../play
 import ../rules/calendar { Reach }
 import ../rules/swing { Stop }
 import ./words { title_of }
 
+table Move | label: Str | keys: Str {
+  back | "Swing back" | "left"
+  pump | "Pump higher" | "up"
+  drag | "Drag feet" | "down"
+  forward | "Swing forward" | "right"
+}
+
+// Where a move leads, if it can be made. It goes on from her goal, so that pumps add up in mid-air.
+fn destination(move: Move, goal: Stop) -> Stop? {
+  reach = goal.reach() else :hour
+  match move {
+    :back => if goal is :back(_) { none } else { :back(reach) }
+    :pump => goal.pumped()
+    :drag => goal.slowed()
+    :forward => if goal is :front(_) { none } else { :front(reach) }
+  }
+}
+
+fn make(move: Move) {
+  if destination(move, play.goal) is some(stop) { play.swing_to(stop) }
+}
+
+var listener = shortcuts.Listener()
+
+pub fn press_key(event: KeyEvent) {
+  commands = Move.all.map(move => shortcuts.Command { id: move, label: move.label, keys: move.keys })
+  if @listener.press(event, commands) is some(move) and not event.repeat { make(move) }
+}
+
 pub view Controls() {
   <div class="controls">
-    <button disabled={play.goal is :back(_)} on.click={play.swing_back()}>
-      <Icon name={icons.arrow_left}/>"Swing back"
-    </button>
-    <button class="primary" disabled={play.goal.pumped() is none} on.click={play.pump()}>
-      <Icon name={icons.arrow_up}/>"Pump higher"
-    </button>
-    <button disabled={play.goal.slowed() is none} on.click={play.drag_feet()}>
-      <Icon name={icons.arrow_down}/>"Drag feet"
-    </button>
-    <button disabled={play.goal is :front(_)} on.click={play.swing_forward()}>
-      "Swing forward"<Icon name={icons.arrow_right}/>
-    </button>
+    for move in Move.all {
+      <button
+        class.primary={move == :pump}
+        disabled={destination(move, play.goal) is none}
+        on.click={make(move)}
+      >
+        match move {
+          :back => <Icon name={icons.arrow_left}/>
+          :pump => <Icon name={icons.arrow_up}/>
+          :drag => <Icon name={icons.arrow_down}/>
+          :forward => <Icon name={icons.arrow_right}/>
+        }
+        {move.label}
+      </button>
+    }
   </div>
 }
 
