@@ -1,9 +1,10 @@
-// The canvas, which is painted afresh on every frame.
+// The canvas, and the pins that stand over it at the back of a swing.
 import browser
 import ../paint/pen { Pen, height, width }
 import ../rules/plan { Chance, chances_at }
+import ../rules/street { Street }
 import ./clues { pin_of }
-import ../paint/picture { paint_picture, pose_between }
+import ../paint/picture { Pose, paint_picture, pose_between }
 import ../play
 import ./words { title_of }
 
@@ -45,11 +46,17 @@ view PinButton(chance: Chance, number: Int) {
 
 fn animate(canvas: HTMLCanvasElement) {
   pen = Pen { context: canvas.get_context("2d") else return }
+  var painted: (Pose, Street, F64)? = none
   loop {
     now = await Window.next_frame()
     seconds = if play.prefers_stillness() { 0.0 } else { now / 1000.0 }
     pose = pose_between(play.came_from, play.stop, play.progress)
     far_street = if pose.near == play.stop { play.scene } else { play.last_scene }
+
+    // For someone who prefers less motion, most frames are the same as the one before.
+    frame = (pose, far_street, seconds)
+    if painted == frame { continue }
     paint_picture(pen, pose, play.today, far_street, seconds)
+    painted = frame
   }
 }

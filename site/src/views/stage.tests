@@ -1,0 +1,94 @@
+import test_tabs { BrowserTab, TestColor, css, wait }
+import ../helpers { open_page, outlook, swing, tamper }
+
+with test_tabs
+
+// With less motion the clouds stand still, so that two pictures can be compared.
+fn open_still_page() -> BrowserTab {
+  tab = open_page()
+  tab.set_reduced_motion(true)
+  wait(1s)
+  tab
+}
+
+// The colors at some points of the picture, which are given as the painter gives them.
+fn colors(tab: BrowserTab, points: [(F64, F64)]) -> List<TestColor> {
+  scale = tab.bounding_box(css("#street")).width / width
+  points.map(((x, y)) => tab.color_at(css("#street"), x * scale, y * scale))
+}
+
+// The gate, the awning, the green, the roof, the willow, the bench and the motorway.
+const landmarks: List<(F64, F64)> = [
+  (323, 548), (422, 462), (730, 530), (1020, 340), (1560, 360), (290, 790), (500, 180),
+]
+
+fn change(tab: BrowserTab, time: Str, thing: Str, button: Str) -> Text {
+  swing(tab, time)
+  tamper(tab, thing, button)
+  outlook(tab)
+}
+
+test "the whole story: every future is redrawn, and today is the same picture" {
+  set_time_limit(180s)
+  tab = open_still_page()
+  today = colors(tab, landmarks)
+  for _ in 0..6 { tab.click("Pump higher") }
+  wait(10s)
+  ruin = colors(tab, landmarks)
+
+  expect change(tab, "An hour ago", "The furled umbrella", "Hide a letter in Mr Finch's umbrella")
+    == "Biscuit is safe"
+  expect change(tab, "A week ago", "The bottom flour sack", "Hide savings in the bottom flour sack")
+    == "The bakery is open"
+  expect change(tab, "A year ago", "Under the caravan", "Hide seeds under the caravan")
+    == "The green is in flower"
+  expect change(
+    tab,
+    "Ten years ago",
+    "Mr Finch's library book",
+    "Hide a letter in Mr Finch's library book",
+  ) == "The library is a ruin"
+  expect change(tab, "Ten years ago", "The library clock", "Hide savings in the library clock")
+    == "The library is saved"
+  _ = change(tab, "Ten years ago", "The milk van", "Wedge the wheel with a brick")
+  expect change(tab, "Thirty years ago", "The half-built wall", "Hide seeds inside the new wall")
+    == "The bank holds"
+  _ = change(tab, "Thirty years ago", "The library clock", "Hide savings in the library clock")
+  expect change(tab, "Sixty years ago", "The capsule's label", "Change 50 years to 100")
+    == "The motorway has come"
+  expect change(tab, "Sixty years ago", "The time capsule", "Hide a letter in the time capsule")
+    == "Linnet Street is saved"
+  expect tab.is_visible("6 of 6 put right")
+  wait(1s)
+  for i, color in colors(tab, landmarks) { expect color != ruin[i] }
+
+  swing(tab, "Ten years from now")
+  wait(1s)
+  expect colors(tab, [(422, 462), (1020, 342)]) == [
+    TestColor { r: 217, g: 64, b: 47, a: 255 },   // The new awning is scarlet.
+    TestColor { r: 63, g: 179, b: 154, a: 255 },  // The roof is copper.
+  ]
+
+  swing(tab, "Today")
+  wait(1s)
+  expect colors(tab, landmarks) == today
+}
+
+test "each past has a pin for each thing in its list, all inside the picture, on a phone too" {
+  set_time_limit(120s)
+  tab = open_still_page()
+  tab.resize(360, 740)
+  for count in [3, 3, 3, 4, 4, 3] {
+    swing(tab, "Pump higher")
+    expect not tab.overflows_horizontally(css("html"))
+    swing(tab, "Swing back")
+    expect tab.count(css(".pin")) == count and tab.count(css(".thing")) == count
+    expect not tab.overflows_horizontally(css("html"))
+      and not tab.overflows_horizontally(css(".stage"))
+  }
+}
+
+test "random play never breaks the page" {
+  set_time_limit(120s)
+  open_still_page().run_random_steps(80)
+}
