@@ -30,6 +30,8 @@ body { background: var(--night) }
 
 .page > header { display: flex; flex-wrap: wrap; align-items: center; gap: 0.25rem 0.5rem }
 .page > header h1 { margin: 0 auto 0 0; font-size: 1.75rem; font-style: italic; font-weight: 400 }
+.page > header button { color: var(--paper); background: none }
+.page > header button:hover { background: #ffffff1a }
 .score { margin: 0 0.5rem; color: var(--gold) }
 
 main { display: grid; grid-template-columns: minmax(0, 1fr) var(--leaf-width); gap: 1rem }
@@ -60,6 +62,7 @@ h3 { font-size: 0.75rem; font-weight: 700; letter-spacing: 0.08em; text-transfor
 .prose { font: 1.05rem/1.42 var(--font-heading) }
 .rushing { font-style: italic; color: #7d6546 }
 .rule { padding: 0.7rem 0.9rem; border-radius: 0.6rem; background: #ffe9a8; font: 1.05rem/1.42 var(--font-heading) }
+.close-up { display: block; width: 100%; height: auto; border-radius: 0.6rem }
 .facts { margin: 0.3rem 0 0; padding-left: 1.2rem; font-size: 0.9rem }
 .leaf .next { margin-top: auto; font-size: 0.9rem; font-weight: 700; color: #a03d20 }
 
@@ -72,6 +75,7 @@ h3 { font-size: 0.75rem; font-weight: 700; letter-spacing: 0.08em; text-transfor
 @media (max-width: 56rem) {
   .page { max-width: 46rem; align-content: start; padding-inline: 0.6rem }
   .page > header h1 { font-size: 1.3rem }
+  .score { display: none }
   main { grid-template-columns: minmax(0, 1fr) }
   .leaf { contain: none }
 }

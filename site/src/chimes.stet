@@ -1,7 +1,7 @@
 // A music box. Each height of the swing has its own note, low for the past and high for the future.
-import ./rules/swing { Stop }
 import browser
 import storage
+import ./rules/swing { Stop }
 
 // Semitones above middle C, for each reach in turn.
 const scale: List<Int> = [0, 2, 4, 7, 9, 12]

@@ -125,7 +125,7 @@ fn paint_van(pen: Pen, is_wedged: Bool) {
       pen.disc(x, -12, 6, "#cfc8bc")
     }
 
-    if is_wedged { pen.box(60, -12, 28, 15, scarlet) }
+    if is_wedged { pen.box(62, -14, 32, 17, scarlet) }
   })
 }
 

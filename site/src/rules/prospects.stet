@@ -5,7 +5,7 @@ import ./plan { Change, Plan }
 import ./street { Sight }
 
 // What goes wrong by the front of each swing, if nothing is done.
-table trouble_at(reach: Reach) -> Sight {
+pub table trouble_at(reach: Reach) -> Sight {
   :hour         => :dog_lost
   :week         => :bakery_closed
   :year         => :car_park

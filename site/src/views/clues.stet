@@ -17,13 +17,13 @@ pub table pin_of(chance: Chance) -> Pin {
   :book         => Pin { name: "Mr Finch's library book", x: 212, y: 556 }
   :slate        => Pin { name: "The slipped slate", x: 1218, y: 350 }
   :clock        => Pin { name: "The library clock", x: 1132, y: 240 }
-  :van          => Pin { name: "The milk van", x: 1360, y: 640 }
+  :van          => Pin { name: "The milk van", x: 1290, y: 636 }
   :paint        => Pin { name: "Mr Finch's paint", x: 142, y: 540 }
   :old_clock    => Pin { name: "The library clock", x: 1132, y: 240 }
   :wall         => Pin { name: "The half-built wall", x: 1356, y: 530 }
   :bank         => Pin { name: "The bank of the brook", x: 1492, y: 528 }
   :sapling      => Pin { name: "The elm sapling", x: 1400, y: 486 }
-  :label        => Pin { name: "The capsule's label", x: 1160, y: 826 }
+  :label        => Pin { name: "The capsule's label", x: 1086, y: 826 }
   :capsule      => Pin { name: "The time capsule", x: 1266, y: 894 }
 }
 

@@ -41,4 +41,5 @@
   .controls button:is(:first-child, :last-child) { order: -1 }
   .ruler { gap: 1px; grid-template-columns: repeat(6, 1fr) 1.7fr repeat(6, 1fr) }
   .mark { font-size: 0.7rem; line-height: 1.15; white-space: normal; word-spacing: 100vw }
+  .mark:is(.troubled, .rescued)::after { inset: -0.5rem auto auto calc(50% - 0.42rem); width: 0.84rem; font-size: 0.55rem; line-height: 0.84rem }
 }

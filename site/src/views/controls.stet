@@ -6,11 +6,11 @@ import ../rules/calendar { Reach }
 import ../rules/swing { Stop }
 import ./words { title_of }
 
-table Move | label: Str | keys: Str {
-  back | "Swing back" | "left"
-  pump | "Pump higher" | "up"
-  drag | "Drag feet" | "down"
-  forward | "Swing forward" | "right"
+table Move | label: Str      | keys: Str {
+  back     | "Swing back"    | "left"
+  pump     | "Pump higher"   | "up"
+  drag     | "Drag feet"     | "down"
+  forward  | "Swing forward" | "right"
 }
 
 // Where a move leads, if it can be made. It goes on from her goal, so that pumps add up in mid-air.
@@ -31,7 +31,8 @@ fn make(move: Move) {
 var listener = shortcuts.Listener()
 
 pub fn press_key(event: KeyEvent) {
-  commands = Move.all.map(move => shortcuts.Command { id: move, label: move.label, keys: move.keys })
+  commands =
+    Move.all.map(move => shortcuts.Command { id: move, label: move.label, keys: move.keys })
   if @listener.press(event, commands) is some(move) and not event.repeat { make(move) }
 }
 

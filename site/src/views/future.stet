@@ -2,7 +2,8 @@
 import icons { Icon }
 import ../play
 import ../rules/calendar { Reach }
-import ../rules/prospects { diary }
+import ../rules/prospects { diary, trouble_at }
+import ./close_up { CloseUp }
 import ./happenings { Happenings }
 import ./hints { Hints }
 import ./script { headline, rescued_scene, troubled_scene }
@@ -20,6 +21,9 @@ pub view Future(reach: Reach) {
       {if @is_rescued { rescued_scene(reach) } else { troubled_scene(reach) }}
     </p>
   </section>
+
+  // On a phone the street is too small to show this.
+  <div class="narrow-only"><CloseUp street={play.scene} feature={trouble_at(reach).feature}/></div>
   <h3>"How it came about"</h3>
   <Happenings happenings={@happenings}/>
   if not @is_rescued {

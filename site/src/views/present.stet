@@ -22,5 +22,7 @@ pub view Present() {
       for feature in @features { <li>{play.today.fact(feature)}</li> }
     </ul>
   </details>
-  <p class="next">"Pump higher to begin." <span class="wide-only">" The arrow keys work too."</span></p>
+  <p class="next">
+    "Pump higher to begin." <span class="wide-only">" The arrow keys work too."</span>
+  </p>
 }

@@ -3,8 +3,7 @@
 .comparison { display: grid; grid-template-columns: 1fr 1fr; gap: 0.8rem }
 
 figure { margin: 0 }
-canvas { display: block; width: 100%; height: auto; border-radius: 0.6rem }
-.would-be canvas { box-shadow: 0 0 0 3px #d9402f }
+.would-be :global(canvas) { box-shadow: 0 0 0 3px #d9402f }
 
 figcaption { display: grid; margin-top: 0.4rem; font: 1.05rem/1.3 var(--font-heading); color: inherit }
 figcaption b { font: 700 0.75rem/1.5 var(--font-sans); letter-spacing: 0.08em; text-transform: uppercase; color: #7d6546 }

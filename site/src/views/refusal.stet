@@ -1,12 +1,10 @@
 // Shows why a change was refused: the fact of today that would break, and how.
-import browser
 import widgets/dialog
-import ../paint/close_up { close_up_height, close_up_width, paint_close_up }
-import ../paint/pen { Pen }
 import ../play
 import ../rules/street { Feature, Street }
 import ../rules/prospects { consequences }
 import ../rules/timeline { Refusal }
+import ./close_up { CloseUp }
 import ./happenings { Happenings }
 
 pub view RefusalDialog(refusal: Refusal) {
@@ -21,13 +19,8 @@ pub view RefusalDialog(refusal: Refusal) {
     </hgroup>
     for feature in refusal.broken {
       <div class="comparison">
-        <CloseUp class="is" caption="Today" street={play.today} feature={feature}/>
-        <CloseUp
-          class="would-be"
-          caption="It would be"
-          street={refusal.would_be}
-          feature={feature}
-        />
+        <Fact class="is" caption="Today" street={play.today} feature={feature}/>
+        <Fact class="would-be" caption="It would be" street={refusal.would_be} feature={feature}/>
       </div>
     }
     <Happenings happenings={consequences(play.plan, refusal.change)}/>
@@ -39,18 +32,9 @@ pub view RefusalDialog(refusal: Refusal) {
   </dialog.Dialog>
 }
 
-view CloseUp(caption: Str, street: Street, feature: Feature, ...figure) {
+view Fact(caption: Str, street: Street, feature: Feature, ...figure) {
   <figure ...>
-    <canvas
-      width="{close_up_width}"
-      height="{close_up_height}"
-      aria-hidden="true"
-      on.mount={
-        if element.get_context("2d") is some(context) {
-          paint_close_up(Pen { context }, street, feature)
-        }
-      }
-    ></canvas>
+    <CloseUp street={street} feature={feature}/>
     <figcaption><b>{caption}</b><span>{street.fact(feature)}</span></figcaption>
   </figure>
 }
