@@ -10,7 +10,8 @@ pub const close_up_height = 375.0
 table frame_of(feature: Feature) -> (F64, F64, F64) {
   :sky or :skyline or :fate or :brook => (800, 500, 1600)
   :finch or :door or :cottage         => (150, 480, 400)
-  :dog or :gate or :bicycle           => (310, 525, 240)
+  :dog                                => (290, 512, 290)
+  :gate or :bicycle                   => (310, 525, 240)
   :sunflowers                         => (280, 480, 320)
   :bakery or :sacks                   => (535, 495, 330)
   :window_boxes or :bunting           => (535, 335, 330)

@@ -1,7 +1,7 @@
 // The two ways that the street can end up, and the campaign that decides between them.
 import ./green { paint_car }
 import ./parts { paint_bunting }
-import ./pen { Pen, cream, scarlet, scatter, timber, width }
+import ./pen { Pen, cream, mix, scarlet, scatter, timber, width }
 import ./people { Person, paint_person }
 
 const bright_colors: List<Text> = ["#e2503c", "#3f9bb5", "#f2b93b", "#8f6fd0", "#4fa870"]
@@ -46,6 +46,7 @@ pub fn paint_crowd(pen: Pen, seconds: F64) {
         hair: if i % 3 == 0 { "#b5652f" } else { "#33262a" },
         skin: skins[i % 4],
         size: scatter(i + 9, 0.66, 1.0),
+        wave: 1.5 + (seconds * 3.0 + F64(i)).sin(),
       },
     )
   }
@@ -53,20 +54,25 @@ pub fn paint_crowd(pen: Pen, seconds: F64) {
 
 // These give their own light, so they're painted after the dusk.
 pub fn paint_lights(pen: Pen, seconds: F64) {
-  for (left, right) in [(216.0, 420.0), (650.0, 1064.0)] {
-    paint_bunting(pen, left, right, 310, 30)
-  }
-
-  for i in 0..26 {
-    x = 20.0 + F64(i) * 62.0
-    y = 404.0 + 44.0 * (x / 127.0).sin().abs()
-    pen.glow(x, y, 46.0 + 5.0 * (seconds * 2.0 + F64(i)).sin(), "255 205 110")
-    pen.oval(x, y, 9, 11, if i % 2 == 0 { "#fff0b8" } else { "#ffb070" })
-  }
-
+  paint_bunting(pen, 216, 420, 322, 26)
+  paint_lanterns(pen, 0, 420, 396, seconds)
+  paint_lanterns(pen, 650, 1064, 290, seconds)
+  paint_lanterns(pen, 650, 966, 380, seconds)
+  paint_lanterns(pen, 1156, 1600, 272, seconds)
   for i, x in [190.0, 740.0, 1400.0, 930.0, 400.0] {
     age = (seconds * 0.4 + 0.45 + F64(i) * 0.23).floor_mod(1.0)
     paint_firework(pen, x, scatter(i + 2, 80, 170), age, i * 70)
+  }
+}
+
+fn paint_lanterns(pen: Pen, left: F64, right: F64, y: F64, seconds: F64) {
+  sag = 36.0
+  pen.stroke("M{left} {y}Q{(left + right) / 2.0} {y + 2.0 * sag} {right} {y}", 2, "#4a3a50")
+  for i in 1..8 {
+    share = F64(i) / 8.0
+    (x, middle) = (mix(left, right, share), y + 4.0 * sag * share * (1.0 - share) + 11.0)
+    pen.glow(x, middle, 38.0 + 4.0 * (seconds * 2.0 + x).sin(), "255 205 110")
+    pen.oval(x, middle, 9, 11, if i % 2 == 0 { "#fff0b8" } else { "#ffb070" })
   }
 }
 

@@ -7,18 +7,26 @@ pub data Person {
   skin: Text = "#e9b48c",
   size: F64 = 1.0,
   has_scarf: Bool = false,
+  // How far the left arm is lifted from the side, in radians.
+  wave: F64 = 0.0,
 }
 
 pub fn paint_person(pen: Pen, x: F64, y: F64, person: Person) {
   pen.at(x, y, scale: person.size, () => {
     pen.oval(0, 0, 18, 4, "rgb(50 40 40 / 0.2)")
     pen.stroke("M-6-30V-3h-3M6-30V-3h3", 7, "#45405a")
-    pen.stroke("M-12-60L-18-36M12-60L18-36", 7, person.coat)
+    pen.line(12, -60, 18, -36, 7, person.coat)
+    pen.at(-12, -60, turn: person.wave, () => {
+      pen.line(0, 0, -6, 24, 7, person.coat)
+      if person.wave > 0.0 { pen.disc(-7, 28, 4, person.skin) }
+    })
+
     pen.shape("M-12-64Q0-70 12-64L16-24H-16z", person.coat)
     pen.disc(0, -80, 13.5, person.hair)
     pen.oval(0, -76, 10.5, 10, person.skin)
     pen.disc(-4, -77, 1.4, ink)
     pen.disc(4, -77, 1.4, ink)
+    if person.wave > 0.0 { pen.stroke("M-4-72q4 4 8 0", 1.2, ink) }
     if person.has_scarf { pen.stroke("M-9-65H9M5-65l7 20", 7, scarlet) }
   })
 }

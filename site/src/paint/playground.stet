@@ -16,7 +16,8 @@ pub fn paint_playthings(pen: Pen, street: Street, seconds: F64) {
   if street.has(:capsule_pit) { pen.at(1230, 880, () => paint_capsule(pen)) }
   if street.look(:wren) is not none {
     hair = if street.has(:wren_old) { "#eeeae2" } else { "#4a2c25" }
-    paint_person(pen, 1200, 965, Person { coat: "#f7c33c", hair, size: 1.9, has_scarf: true })
+    wave = if street.has(:party) { 2.1 + 0.3 * (seconds * 5.0).sin() } else { 0.0 }
+    paint_person(pen, 1200, 965, Person { coat: "#f7c33c", hair, size: 1.9, has_scarf: true, wave })
   }
 }
 

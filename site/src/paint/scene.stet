@@ -39,5 +39,5 @@ fn paint_weather(pen: Pen, street: Street, seconds: F64) {
     land.paint_rain(pen, seconds)
   }
 
-  if street.has(:dusk) { pen.tint(:multiply, "#b890c0", 0.7) }
+  if street.has(:dusk) { pen.tint(:multiply, "#c898b8", 0.55) }
 }

@@ -40,13 +40,13 @@ pub table Chance | reach: Reach  | opening: Opening {
   book           | :ten_years    | :hide_in(:book)
   slate          | :ten_years    | :deed("Nail the slate back")
   clock          | :ten_years    | :hide_in(:clock)
-  van            | :ten_years    | :deed("Wedge the wheel with a brick")
+  van            | :ten_years    | :deed("Wedge the milk van's wheel")
   paint          | :thirty_years | :deed("Swap the green paint for pink")
   old_clock      | :thirty_years | :hide_in(:clock)
   wall           | :thirty_years | :hide_in(:wall)
   bank           | :thirty_years | :hide_in(:bank)
   sapling        | :sixty_years  | :deed("Pull up the sapling")
-  label          | :sixty_years  | :deed("Change 50 years to 100")
+  label          | :sixty_years  | :deed("Relabel the capsule for 100 years")
   capsule        | :sixty_years  | :hide_in(:capsule)
 }
 

@@ -64,9 +64,9 @@ pub fn book_returned(edit world: World) {
   world.open(:book, :librarian, "Mr Finch returns a library book, thirteen years late.")
   if world.street.has(:dog_lost) {
     world.remove_all([:finch, :dog, :bicycle])
-    world.bring(:cottage_boarded, "He has given up waiting for Biscuit, and moves away.")
+    world.bring(:cottage_boarded, "Mr Finch has given up waiting for Biscuit, and moves away.")
   } else {
-    world.bring(:puppies, "He can't stop to chat, since Biscuit has had puppies.")
+    world.bring(:puppies, "Mr Finch can't stop to chat, since Biscuit has had puppies.")
   }
 }
 

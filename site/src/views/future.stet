@@ -31,5 +31,7 @@ pub view Future(reach: Reach) {
     <p class="next">"Swing back {reach.span}, and see what you can do."</p>
   } else if reach.higher() is some(higher) {
     <p class="next">"Pump higher to see {higher.span} ahead."</p>
+  } else {
+    <button class="primary" on.click={play.swing_to(:rest)}>"Let the swing slow down"</button>
   }
 }

@@ -1,10 +1,30 @@
-// The leaf for today, which is also how the story opens.
+// The leaf for today, which is how the story opens and how it ends.
 import ../play
+import ../rules/prospects { surprises }
 import ../rules/street { Feature }
 
 pub view Present() {
   live features = Feature.all.filter(feature => play.today.look(feature) is not none)
+  live is_over = play.rescued.has(:sixty_years)
+  live count = play.plan.acts.size
 
+  if @is_over { <Ending/> } else { <Opening/> }
+  <details>
+    <summary>"What she can see today"</summary>
+    <ul class="facts">
+      for feature in @features { <li>{play.today.fact(feature)}</li> }
+    </ul>
+  </details>
+  <p class="next">
+    if @count == 0 {
+      "Pump higher to begin." <span class="wide-only">" The arrow keys work too."</span>
+    } else {
+      "{@count.with_noun("change", "changes")} to the past, and today is exactly the same."
+    }
+  </p>
+}
+
+view Opening() {
   <p class="prose">
     "Wren is nine, and has just found out something about the swing on Linnet Street. "
     "At the back of its arc it's an hour ago. At the front it's an hour from now. "
@@ -16,13 +36,19 @@ pub view Present() {
     <b>"nothing that she can see today"</b> " would change."
   </p>
   <p class="prose">"In her pockets are letters, her savings and some seeds."</p>
-  <details>
-    <summary>"What she can see today"</summary>
-    <ul class="facts">
-      for feature in @features { <li>{play.today.fact(feature)}</li> }
-    </ul>
-  </details>
-  <p class="next">
-    "Pump higher to begin." <span class="wide-only">" The arrow keys work too."</span>
+}
+
+view Ending() {
+  <p class="prose">
+    "The ropes creak, and Wren's boots find the ground. It's four o'clock. The gate is open, "
+    "the rent is due, and there's a tarpaulin on the library roof."
+  </p>
+  <p class="prose">
+    "Nothing has changed at all. But there are seeds in the wall and savings in the flour, and "
+    "under her feet is a letter with her name on it."
+  </p>
+  <p class="prose">"It looks like rain. She waves to Mr Finch, and goes home for tea."</p>
+  <p class="rule">
+    <b>"The end. "</b> "You've seen {play.seen.size} of the street's {surprises.size} surprises."
   </p>
 }

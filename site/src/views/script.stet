@@ -38,8 +38,8 @@ pub fn troubled_scene(reach: Reach) -> Str {
       it.
       """
     :sixty_years => """
-      An old woman in a red scarf has forgotten what she once saw from a swing. It would take her,
-      and a whole living street, to stop this.
+      An old woman in a red scarf listens to the traffic. She could have stopped it, with a word of
+      warning in good time and a whole living street behind her.
       """
   }
 }
@@ -66,8 +66,7 @@ pub fn rescued_scene(reach: Reach) -> Str {
       """
     :sixty_years => """
       Everyone has come out to dance. An old woman in a red scarf looks straight at the swing, and
-      waves. Then Wren lets it slow, and goes home for tea, down a street where nothing has changed
-      at all.
+      waves. She remembers.
       """
   }
 }

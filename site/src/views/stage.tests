@@ -50,11 +50,11 @@ test "the whole story: every future is redrawn, and today is the same picture" {
   ) == "The library is a ruin"
   expect change(tab, "Ten years ago", "The library clock", "Hide savings in the library clock")
     == "The library is saved"
-  _ = change(tab, "Ten years ago", "The milk van", "Wedge the wheel with a brick")
+  _ = change(tab, "Ten years ago", "The milk van", "Wedge the milk van's wheel")
   expect change(tab, "Thirty years ago", "The half-built wall", "Hide seeds inside the new wall")
     == "The bank holds"
   _ = change(tab, "Thirty years ago", "The library clock", "Hide savings in the library clock")
-  expect change(tab, "Sixty years ago", "The capsule's label", "Change 50 years to 100")
+  expect change(tab, "Sixty years ago", "The capsule's label", "Relabel the capsule for 100 years")
     == "The motorway has come"
   expect change(tab, "Sixty years ago", "The time capsule", "Hide a letter in the time capsule")
     == "Linnet Street is saved"
@@ -69,7 +69,10 @@ test "the whole story: every future is redrawn, and today is the same picture" {
     TestColor { r: 63, g: 179, b: 154, a: 255 },  // The roof is copper.
   ]
 
-  swing(tab, "Today")
+  swing(tab, "Sixty years from now")
+  swing(tab, "Let the swing slow down")
+  expect tab.texts(css(".rule")) == ["The end. You've seen 0 of the street's 10 surprises."]
+  expect tab.texts(css(".next")) == ["10 changes to the past, and today is exactly the same."]
   wait(1s)
   expect colors(tab, landmarks) == today
 }
