@@ -79,3 +79,21 @@ test "the arrow keys work the swing, but not from behind a dialog" {
   tab.press("right")
   expect heading(tab) == "An hour from now"
 }
+
+test "today's facts are listed" {
+  tab = open_page()
+  tab.click("What she can see today")
+  expect tab.texts(css(".facts li")) == [
+    "Clouds are gathering.",
+    "The town has spread behind the street.",
+    "Old Mr Finch is outside his cottage.",
+    "Biscuit the dog is in the garden.",
+    "The bakery has a faded awning and a rent notice.",
+    "An old caravan sits on the green.",
+    "A council sign stands on the green.",
+    "A blue tarpaulin covers part of the library roof.",
+    "A stone wall runs down to the brook.",
+    "A great elm stands by the brook.",
+    "A bench stands in the playground.",
+  ]
+}

@@ -51,3 +51,18 @@ test "a saved change is dropped if it would show today, or can't be read" {
   expect outlook_from_saved(`{"plan":{"acts":[["gate","do_deed"]]}}`) == "Biscuit is lost"
   expect outlook_from_saved("torn") == "Biscuit is lost"
 }
+
+test "with no room to save, she can still play and start over" {
+  tab = open_page()
+  save_biscuit(tab)
+  tab.set_storage_full(true)
+  swing(tab, "Pump higher")
+  swing(tab, "Swing back")
+  tamper(tab, "The bottom flour sack", "Hide savings in the bottom flour sack")
+  expect tab.is_visible("2 of 6 put right")
+
+  tab.click("Notebook")
+  tab.click("Start over")
+  tab.click("Undo it all")
+  expect tab.is_visible("0 of 6 put right")
+}
