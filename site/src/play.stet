@@ -1,11 +1,11 @@
 // The page's state: the game, and the swing's flight from one stop to the next.
 import storage
 import widgets/toasts
-import ./rules/calendar { Reach }
 import ./chimes
 import ./rules/bookmark { Bookmark }
-import ./rules/prospects { is_rescued, surprises }
+import ./rules/calendar { Reach }
 import ./rules/plan { Chance, Change }
+import ./rules/prospects { is_rescued, surprises }
 import ./rules/swing { Stop }
 import ./rules/timeline { Refusal }
 

@@ -1,7 +1,7 @@
 import ./calendar { describe }
+import ./helpers { deed, hide, plan_of, solution }
 import ./plan { Chance }
 import ./timeline { Timeline }
-import ./helpers { deed, hide, plan_of, solution }
 
 fn rescued(changes: [Change]) -> List<Reach> {
   Reach.all.filter(reach => is_rescued(plan_of(changes), reach))

@@ -1,8 +1,8 @@
 // The storybook's leaf beside the picture, which tells of the time that she's swinging to.
 import ../play
 import ./future { Future }
-import ./present { Present }
 import ./past { Past }
+import ./present { Present }
 import ./words { title_of }
 
 pub view Leaf() {

@@ -1,11 +1,11 @@
 // The canvas, and the pins that stand over it at the back of a swing.
 import browser
 import ../paint/pen { Pen, height, width }
+import ../paint/picture { Pose, paint_picture, pose_between }
+import ../play
 import ../rules/plan { Chance, chances_at }
 import ../rules/street { Street }
 import ./clues { pin_of }
-import ../paint/picture { Pose, paint_picture, pose_between }
-import ../play
 import ./words { title_of }
 
 pub view Stage() {
