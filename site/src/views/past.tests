@@ -55,3 +55,15 @@ test "swapping a gift or putting it back undoes its rescue" {
     expect outlook(tab) == "Biscuit is lost" and tab.count(css(".mark.troubled")) == 1
   }
 }
+
+test "a refusal shows every fact that would break, even for a change to an earlier change" {
+  tab = open_page()
+  acts = `[["old_clock",{"hide":"savings"}],["label","do_deed"]]`
+  tab.store(:local, "bookmark", `{"highest":"sixty_years","plan":{"acts":` + acts + "}}")
+  swing(tab, "Thirty years ago")
+  tamper(tab, "The library clock", "Hide seeds in the library clock")
+  expect tab.texts(css(".would-be span"))
+    == ["Roses climb the library's walls.", "There's no bench in the playground."]
+  tab.click("Try something else")
+  expect tab.texts(css(".tag")) == ["Savings"]
+}

@@ -77,6 +77,31 @@ test "the whole story: every future is redrawn, and today is the same picture" {
   expect colors(tab, landmarks) == today
 }
 
+test "on the way back, the future closes up and today shows through" {
+  set_time_limit(120s)
+  tab = open_page()
+  shop_front = [(445.0, 477.0)]
+  wait(1s)
+  open_shop = colors(tab, shop_front)
+  swing(tab, "Pump higher")
+  swing(tab, "Pump higher")
+  wait(1s)
+  shutters = colors(tab, shop_front)
+  expect shutters != open_shop
+
+  // The two ends of the week's swing are lit, at 37 degrees to either side.
+  gold = TestColor { r: 255, g: 209, b: 102, a: 255 }
+  expect colors(tab, [(577, 890), (1023, 890)]) == [gold, gold]
+
+  tab.set_frame_rate(20)
+  wait(1s)
+  tab.click("Swing back")
+  wait(200ms)
+  expect colors(tab, shop_front) == shutters
+  wait(600ms)
+  expect colors(tab, shop_front) == open_shop
+}
+
 test "each past has a pin for each thing in its list, all inside the picture, on a phone too" {
   set_time_limit(120s)
   tab = open_still_page()
