@@ -2,9 +2,9 @@
 import ./calendar { Reach }
 import ./history { street_at }
 import ./plan { Chance, Change }
-import ./street { Street }
+import ./street { Feature, Street }
 import ./swing { Stop, Swing }
-import ./timeline { Refusal, Timeline }
+import ./timeline { Refusal, Timeline, breaks }
 
 pub type Verdict = accepted | refused(Refusal) | out_of_reach
 
@@ -30,6 +30,14 @@ pub fn Game.advance(edit self, goal: Stop) {
 }
 
 pub fn Game.can_alter(self, change: Change) -> Bool {
+  // At the back of a fresh swing, she can always take up a chance of that time that she hasn't yet.
+  claim if @swing.stop == :back(change.chance.reach)
+      and not @has_altered
+      and @timeline.plan.act(change.chance) is none
+      and change.act is some(act) {
+    result == change.chance.allows(act)
+  }
+
   if change.act is some(act) and not change.chance.allows(act) { return false }
   @swing.stop == :back(change.chance.reach)
     and not @has_altered
@@ -51,6 +59,13 @@ pub fn Game.alter(edit self, change: Change) -> Verdict {
     every chance: Chance {
       @timeline.plan.act(chance)
         == if chance == change.chance { change.act } else { before.act(chance) }
+    }
+  }
+
+  // The verdict that the reader is given is the timeline's own.
+  claim if result is :refused(refusal) {
+    not refusal.broken.is_empty() and every feature: Feature {
+      refusal.broken.has(feature) == breaks(before, change, feature)
     }
   }
 

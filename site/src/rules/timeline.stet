@@ -27,7 +27,7 @@ pub fn Timeline.of(plan: Plan) -> Timeline? {
 // Why a change was refused. `would_be` is today as the change would have left it.
 pub data Refusal { change: Change, would_be: Street, broken: List<Feature> }
 
-spec fn breaks(plan: Plan, change: Change, feature: Feature) -> Bool {
+pub spec fn breaks(plan: Plan, change: Change, feature: Feature) -> Bool {
   street_at(plan.after(change), today).look(feature) != street_at(plan, today).look(feature)
 }
 
