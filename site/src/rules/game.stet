@@ -1,10 +1,10 @@
 // The swing and the timeline together: what she may alter from where she is, and what she sees.
 import ./calendar { Reach }
-import ./history { street_at }
+import ./history { street_at, world_at }
 import ./plan { Chance, Change }
 import ./street { Feature, Street }
 import ./swing { Stop, Swing }
-import ./timeline { Refusal, Timeline, breaks }
+import ./timeline { Refusal, Timeline, breaks, first_today }
 
 pub type Verdict = accepted | refused(Refusal) | out_of_reach
 
@@ -79,4 +79,19 @@ pub fn Game.alter(edit self, change: Change) -> Verdict {
 }
 
 // The street as it looks from a stop. It's worked out afresh from all the accepted changes.
-pub fn Game.scene(self, stop: Stop) -> Street { street_at(@timeline.plan, stop.time()) }
+pub fn Game.scene(self, stop: Stop) -> Street {
+  // It's the street of that stop's own time, which is as far ahead at the front as it's behind at
+  // the back.
+  claim result == match stop {
+    :rest => world_at(@timeline.plan, 0).street
+    :back(reach) => world_at(@timeline.plan, -reach.minutes).street
+    :front(reach) => world_at(@timeline.plan, reach.minutes).street
+  }
+
+  // At rest she can't tell that anything has been altered.
+  claim if stop == :rest and first_today() returns first {
+    every feature: Feature { result.sights.get(feature) == first.sights.get(feature) }
+  }
+
+  street_at(@timeline.plan, stop.time())
+}

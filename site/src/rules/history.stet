@@ -1,7 +1,7 @@
 // A hundred and twenty years of Linnet Street. Every scene is made by playing these events from the
 // start, with her changes in their places, so nothing about a scene is ever stored.
 import ./calendar { Reach, day, hour, month, week, year }
-import ./plan { Plan }
+import ./plan { Chance, Change, Plan }
 import ./street { Street }
 import ./turning_points
 import ./world { World }
@@ -56,11 +56,56 @@ table Event           | time: Int {
 
 claim every i in 1..Event.all.size { Event.all[i - 1].time < Event.all[i].time }
 
+// The event that's the back of each swing.
+spec fn visit_to(reach: Reach) -> Event {
+  claim result.time == -reach.minutes
+
+  match reach {
+    :hour => :visit_hour
+    :week => :visit_week
+    :year => :visit_year
+    :ten_years => :visit_ten_years
+    :thirty_years => :visit_thirty_years
+    :sixty_years => :visit_sixty_years
+  }
+}
+
 // The world at `time`, after all that has happened by then.
 pub fn world_at(plan: Plan, time: Int) -> World {
+  // Every event up to that time is played.
+  claim every event: Event {
+    if event.time <= time { happen(_, event, _) called }
+  }
+
+  // No later one is, and they're played once each, in the order of their times.
+  claim before happen(_, event, _) {
+    event.time <= time
+      and every other: Event { (happen(_, other, _) called) == (other.time < event.time) }
+  }
+
+  // Every change of hers up to that time is made.
+  claim every chance: Chance {
+    if plan.act(chance) is some(act) and -chance.reach.minutes <= time {
+      World.alter(_, Change { chance, act }) called
+    }
+  }
+
+  // No other change is made, and each is made at the very time that she swung back to.
+  claim before World.alter(world, change) {
+    change.act == plan.act(change.chance) and world.time == -change.chance.reach.minutes
+  }
+
   var world = World {}
-  for event in Event.all {
+  for at, event in Event.all {
+    invariant every other: Event { (Int(other) < at) == happen(_, other, _) called }
+    invariant every chance: Chance {
+      if plan.act(chance) is some(act) and Int(visit_to(chance.reach)) < at {
+        World.alter(_, Change { chance, act }) called
+      }
+    }
+
     if event.time > time { break }
+    prove every other: Event { (Int(other) < at) == (other.time < event.time) }
     world.time = event.time
     happen(edit world, event, plan)
   }
@@ -71,7 +116,18 @@ pub fn world_at(plan: Plan, time: Int) -> World {
 pub fn street_at(plan: Plan, time: Int) -> Street { world_at(plan, time).street }
 
 fn visit(edit world: World, reach: Reach, plan: Plan) {
-  for change in plan.changes() {
+  claim every chance: Chance {
+    if plan.act(chance) is some(act) and chance.reach == reach {
+      World.alter(_, Change { chance, act }) called
+    }
+  }
+
+  changes = plan.changes()
+  for at, change in changes {
+    invariant every done in changes[..at] {
+      if done.chance.reach == reach { World.alter(_, done) called }
+    }
+
     if change.chance.reach == reach { world.alter(change) }
   }
 }

@@ -102,6 +102,11 @@ pub fn Plan.after(self, change: Change) -> Plan {
 
 // The changes that stand, from the nearest past to the furthest.
 pub fn Plan.changes(self) -> List<Change> {
+  // None is left out, and none is made up.
+  claim every change: Change {
+    result.has(change) == (change.act is not none and @acts.get(change.chance) == change.act)
+  }
+
   Chance.all.filter_map(chance => Change { chance, act: try @act(chance) })
 }
 

@@ -5,7 +5,11 @@ import ./plan { Change, Plan }
 import ./street { Feature, Street }
 
 // The view from the playground today, before she altered anything.
-pub fn first_today() -> Street { street_at(Plan {}, today) }
+pub fn first_today() -> Street {
+  claim result == street_at(Plan {}, 0)
+
+  street_at(Plan {}, today)
+}
 
 pub type Timeline { pub readonly plan: Plan }
   // Whatever has been accepted, every visible fact of today is as it first was.
