@@ -4,18 +4,31 @@ import ./calendar { Reach }
 import ./game { Game }
 import ./plan { Plan }
 import ./street { Sight }
-import ./timeline { Timeline }
+import ./timeline { Timeline, keeps_today }
 
 pub data Bookmark { plan: Plan = Plan {}, highest: Reach? = none, seen: List<Sight> = [] }
 pub Bookmark is Json
 
 pub fn Bookmark.of(game: Game, seen: [Sight] = []) -> Bookmark {
+  claim identical(result.plan, game.timeline.plan) and result.highest == game.swing.highest
+
   Bookmark { plan: game.timeline.plan, highest: game.swing.highest, seen }
 }
 
 // A bookmark may have been edited, so its changes are put to the same test as any others. If they
 // fail it, the street starts afresh.
 pub fn Bookmark.resume(self) -> Game {
+  spec is_sound = keeps_today(@plan) and every chance, act in @plan.acts { chance.allows(act) }
+
+  // She gets back all of her changes and her height, or else none of it.
+  claim if is_sound {
+    identical(result.timeline.plan, @plan) and result.swing.highest == @highest
+  } else {
+    result.timeline.plan.acts.is_empty() and result.swing.highest is none
+  }
+
+  claim result.swing.stop == :rest
+
   makes_sense = @plan.acts.all((chance, act) => chance.allows(act))
   if makes_sense and Timeline.of(@plan) is some(timeline) {
     Game(timeline: timeline, highest: @highest)

@@ -14,8 +14,13 @@ pub type Game {
   // Whether this swing's one change has been made.
   pub readonly has_altered: Bool = false,
 }
+  // No swing begins with its change used up.
+  claim if @has_altered { @swing.stop is :back(_) }
 
 pub fn Game.new(take timeline: Timeline = Timeline(), highest: Reach? = none) -> Game {
+  claim result.swing.stop == :rest and result.swing.highest == highest
+  claim identical(result.timeline, old timeline)
+
   Game { swing: Swing(highest: highest), timeline }
 }
 
@@ -24,6 +29,10 @@ pub fn Game.advance(edit self, goal: Stop) {
 
   // The next change has to wait until she has left the back of this swing.
   claim if old @swing.stop is :back(reach) { @swing.stop == :front(reach) }
+
+  // There's no other way into the future, and each swing has a change of its own.
+  claim if @swing.stop is :front(reach) { old @swing.stop == :back(reach) }
+  claim not @has_altered
 
   @swing.advance(goal)
   @has_altered = false
@@ -36,6 +45,13 @@ pub fn Game.can_alter(self, change: Change) -> Bool {
       and @timeline.plan.act(change.chance) is none
       and change.act is some(act) {
     result == change.chance.allows(act)
+  }
+
+  // She can swap or take back a change too, but can't spend the swing on leaving it as it is.
+  claim if @swing.stop == :back(change.chance.reach)
+      and not @has_altered
+      and (if change.act is some(act) { change.chance.allows(act) }) {
+    result == (change.act != @timeline.plan.act(change.chance))
   }
 
   if change.act is some(act) and not change.chance.allows(act) { return false }
@@ -67,6 +83,10 @@ pub fn Game.alter(edit self, change: Change) -> Verdict {
     not refusal.broken.is_empty() and every feature: Feature {
       refusal.broken.has(feature) == breaks(before, change, feature)
     }
+  }
+
+  claim if result is :refused(refusal) {
+    refusal.change == change and refusal.would_be == street_at(before.after(change), 0)
   }
 
   claim (result is :out_of_reach) == not (old self).can_alter(change)

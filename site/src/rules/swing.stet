@@ -7,6 +7,9 @@ pub type Stop = rest | back(Reach) | front(Reach)
 
 // The time that she sees from there.
 pub fn Stop.time(self) -> Int {
+  // The back of a swing is in the past, and its front is in the future.
+  claim (result < today) == (self is :back(_)) and (result > today) == (self is :front(_))
+
   match self {
     :rest => today
     :back(reach) => -reach.minutes
@@ -60,6 +63,9 @@ pub fn Swing.advance(edit self, goal: Stop) {
 
   // She never skips a height that she hasn't reached before.
   claim @stop.time().abs() <= (old self).limit().minutes
+
+  // A height that she has reached stays reached.
+  claim (@highest?.minutes else 0) >= ((old @highest)?.minutes else 0)
 
   // A goal in the past that's within her limit is reached as soon as the last swing has ended.
   claim if (old @stop).time() >= today and -(old self).limit().minutes <= goal.time() <= today {

@@ -17,10 +17,23 @@ pub type Timeline { pub readonly plan: Plan }
     street_at(@plan, today).look(feature) == first_today().look(feature)
   }
 
-pub fn Timeline.new() -> Timeline { Timeline.of(Plan {}) else panic("today differs from itself") }
+pub fn Timeline.new() -> Timeline {
+  claim result.plan.acts.is_empty()
+
+  Timeline.of(Plan {}) else panic("today differs from itself")
+}
+
+pub spec fn keeps_today(plan: Plan) -> Bool {
+  every feature: Feature {
+    street_at(plan, today).look(feature) == first_today().look(feature)
+  }
+}
 
 // This is none for a plan that would show today, such as one that was saved and then edited.
 pub fn Timeline.of(plan: Plan) -> Timeline? {
+  claim (result is not none) == keeps_today(plan)
+  claim if result is some(timeline) { identical(timeline.plan, plan) }
+
   if street_at(plan, today).differences(first_today()).is_empty() {
     Timeline { plan }
   } else {
@@ -43,6 +56,7 @@ pub fn Timeline.alter(edit self, change: Change) -> Refusal? {
   // A refusal names just the facts that would break, and changes nothing.
   claim if result is some(refusal) {
     identical(self, old self)
+      and refusal.change == change
       and refusal.would_be == street_at(@plan.after(change), today)
       and every feature: Feature {
         refusal.broken.has(feature) == breaks(@plan, change, feature)
