@@ -1,8 +1,24 @@
-import test_tabs { BrowserTab, becomes_true, css, open_tab }
+import json
+import test_tabs { BrowserTab, becomes_true, css, open_blank_tab, open_tab }
+import ./rules/bookmark { Bookmark }
+import ./rules/plan { Plan }
+import ./rules/swing { Stop }
+import ./views/words { title_of }
 
 // Few frames are drawn, which makes the swings quick to test.
 pub fn open_page(browser: Str = "main") -> BrowserTab {
   tab = open_tab("/", browser: browser)
+  tab.set_frame_rate(2)
+  tab
+}
+
+// A game with these changes, in which she has been as high as the swing goes. It asks for less
+// motion, so that the picture stands still.
+pub fn open_game(plan: Plan) -> BrowserTab {
+  tab = open_blank_tab()
+  tab.set_reduced_motion(true)
+  tab.store(:local, "bookmark", json.encode(Bookmark { plan, highest: :sixty_years }))
+  tab.visit("/")
   tab.set_frame_rate(2)
   tab
 }
@@ -15,6 +31,10 @@ pub fn wait_for_swing(tab: BrowserTab) {
 pub fn swing(tab: BrowserTab, button: Str) {
   tab.click(button)
   wait_for_swing(tab)
+}
+
+pub fn go_to(tab: BrowserTab, stop: Stop) {
+  swing(tab, css(".mark[aria-label='{title_of(stop)}']"))
 }
 
 pub fn heading(tab: BrowserTab) -> Text { tab.texts(css(".leaf h2")).join("|") }

@@ -4,10 +4,11 @@ import widgets/toasts
 import ./chimes
 import ./rules/bookmark { Bookmark }
 import ./rules/calendar { Reach }
+import ./rules/history { street_at }
 import ./rules/plan { Chance, Change }
 import ./rules/prospects { is_rescued, surprises }
 import ./rules/swing { Stop }
-import ./rules/timeline { Refusal }
+import ./rules/timeline { Refusal, first_today }
 
 const flight_milliseconds = 1500.0
 
@@ -38,6 +39,11 @@ pub live rescued = Reach.all.filter(reach => is_rescued(@plan, reach))
 pub live today = @game.scene(:rest)
 pub live scene = @game.scene(@stop)
 pub live last_scene = @game.scene(@came_from)
+
+// The views are given the street of each stop's own time, with all of her changes in it.
+tested claim @today == first_today()
+tested claim @scene == street_at(@game.timeline.plan, @game.swing.stop.time())
+tested claim @last_scene == street_at(@game.timeline.plan, @came_from.time())
 
 pub fn prefers_stillness() -> Bool { Window.matches_media("(prefers-reduced-motion: reduce)") }
 

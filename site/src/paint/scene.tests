@@ -1,0 +1,61 @@
+import test_tabs { BrowserTab, css, wait }
+import ../helpers { go_to, open_game }
+import ../rules/helpers as rules { all_stops, deed, hide, plan_of, solution }
+import ../rules/history { street_at }
+import ../rules/plan { Plan }
+import ../rules/street { Sight, Street }
+import ../rules/swing { Stop }
+import ./helpers as spots { has_paint_of, should_show, spot_of }
+import ./pen { width }
+
+// The street left alone, the street saved, and enough wrong gifts to bring about every other sight.
+fn games() -> List<Plan> {
+  late_capsule = [hide(:savings, :old_clock), deed(:label)]
+  [
+    Plan {},
+    plan_of(solution()),
+    plan_of(
+      late_capsule + [
+        hide(:savings, :umbrella), hide(:seeds, :bottom_sack), hide(:letter, :caravan),
+        hide(:letter, :book), deed(:paint), hide(:seeds, :capsule),
+      ]
+    ),
+    plan_of(
+      late_capsule + [
+        hide(:seeds, :umbrella), hide(:letter, :bottom_sack), hide(:savings, :caravan),
+        hide(:seeds, :clock), hide(:savings, :capsule),
+      ]
+    ),
+    plan_of(late_capsule + [deed(:van), hide(:seeds, :wall), hide(:letter, :capsule)]),
+  ]
+}
+
+test "these games have every sight in them" {
+  var seen = Set<Sight>()
+  for plan in games() {
+    for stop in all_stops() { seen.extend(street_at(plan, stop.time()).sights.values()) }
+  }
+
+  expect seen == Set.of(Sight.all)
+}
+
+// The sights that the picture has but shouldn't, or should have but doesn't.
+fn misdrawn(tab: BrowserTab, street: Street, stop: Stop) -> List<Sight> {
+  scale = tab.bounding_box(css("#street")).width / width
+  Sight.all.filter(sight => {
+    spot = spot_of(sight)
+    pixel = tab.color_at(css("#street"), spot.x * scale, spot.y * scale)
+    has_paint_of(pixel, sight, street, stop) != should_show(sight, street)
+  })
+}
+
+test "each stop's picture has the sights of its own time, and no others" with test_tabs {
+  set_time_limit(180s)
+  plan = games()[each(0..games().size)]
+  tab = open_game(plan)
+  for stop in all_stops() {
+    go_to(tab, stop)
+    wait(1s)
+    expect (stop, misdrawn(tab, street_at(plan, stop.time()), stop)) == (stop, [])
+  }
+}
