@@ -1,8 +1,9 @@
 import json
 import test_tabs { BrowserTab, becomes_true, css, open_blank_tab, open_tab }
 import ./rules/bookmark { Bookmark }
-import ./rules/plan { Plan }
+import ./rules/plan { Change, Plan }
 import ./rules/swing { Stop }
+import ./views/clues { pin_of }
 import ./views/words { title_of }
 
 // Few frames are drawn, which makes the swings quick to test.
@@ -43,6 +44,13 @@ pub fn heading(tab: BrowserTab) -> Text { tab.texts(css(".leaf h2")).join("|") }
 pub fn tamper(tab: BrowserTab, thing: Str, button: Str) {
   if tab.attribute(thing, "aria-expanded") != "true" { tab.click(thing) }
   swing(tab, button)
+}
+
+// Swings back to a change's time, and asks for it by the page's own buttons.
+pub fn make_change(tab: BrowserTab, change: Change) {
+  go_to(tab, :back(change.chance.reach))
+  button = if change.act is none { "Put it back as it was" } else { change.describe() }
+  tamper(tab, pin_of(change.chance).name, button)
 }
 
 pub fn outlook(tab: BrowserTab) -> Text { tab.texts(css(".outlook h3")).join("|") }
