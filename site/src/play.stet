@@ -48,6 +48,7 @@ tested claim @last_scene == street_at(@game.timeline.plan, @came_from.time())
 pub fn prefers_stillness() -> Bool { Window.matches_media("(prefers-reduced-motion: reduce)") }
 
 pub fn swing_to(to: Stop) {
+  catch_up()
   @goal = to
   fly()
 }
@@ -56,6 +57,7 @@ pub fn choose(chance: Chance?) { @chosen = chance }
 
 // An accepted change sends her forward, to see what came of it.
 pub fn alter(change: Change) {
+  catch_up()
   if @is_moving { return }
   match @game.alter(change) {
     :accepted => {
@@ -112,6 +114,10 @@ pub fn start_over() {
   @bookmark.set(Bookmark {})
   resume()
 }
+
+// A tab that was frozen may have missed another's save, and mustn't write over it. If there is one,
+// this resumes it.
+fn catch_up() { @bookmark.read_again() }
 
 fn save() {
   latest = Bookmark.of(@game, seen: @seen)

@@ -1,5 +1,8 @@
-import test_tabs { BrowserTab, css, wait }
-import ./helpers { tamper, heading, open_page, outlook, swing }
+import test_tabs { BrowserTab, css, open_tab, wait }
+import ./helpers {
+  heading, make_change, open_game, open_page, outlook, swing, tamper, wait_for_swing,
+}
+import ./rules/helpers as rules { deed, plan_of, take_back }
 
 with test_tabs
 
@@ -65,4 +68,39 @@ test "with no room to save, she can still play and start over" {
   tab.click("Start over")
   tab.click("Undo it all")
   expect tab.is_visible("0 of 6 put right")
+}
+
+test "a tab that has missed another's save doesn't write over it" {
+  set_time_limit(120s)
+  is_altering = each(false, true)
+  tab = open_page()
+  swing(tab, "Swing back")
+  tab.click("The furled umbrella")
+  elsewhere = `{"highest":"week","plan":{"acts":[["bottom_sack",{"hide":"savings"}]]}}`
+  tab.store(:local, "bookmark", elsewhere, is_heard: false)
+  swing(tab, if is_altering { "Hide seeds in Mr Finch's umbrella" } else { "Pump higher" })
+  expect heading(tab) == if is_altering { "Today" } else { "A week from now" }
+  expect not tab.is_visible("Accepted. Today looks exactly the same.")
+
+  tab.reload()
+  swing(tab, "A week from now")
+  expect outlook(tab) == "The bakery is open"
+}
+
+test "two tabs can't spoil today with two changes that are each harmless" {
+  set_time_limit(120s)
+  first = open_game(plan_of([deed(:van)]))
+  second = open_tab("/")
+  second.set_reduced_motion(true)
+  swing(first, "Thirty years ago")
+  first.click("The half-built wall")
+  swing(second, "Ten years ago")
+  second.click("The milk van")
+
+  // The second tab's swing ends as the first one's change comes in.
+  first.click("Hide seeds inside the new wall")
+  wait_for_swing(second)
+  expect heading(second) == "Today"
+  make_change(second, take_back(:van))
+  expect second.texts(css(".would-be span")) == ["A tall willow leans over the brook."]
 }
