@@ -17,7 +17,7 @@ live bookmark = storage.slot("bookmark", Bookmark {}, on.outside_change: resume(
 pub var game = @bookmark.value.resume()
 
 // The surprises that she has seen, whether or not their causes still stand.
-pub var seen = @bookmark.value.seen
+pub var seen = @bookmark.value.surprises_seen()
 
 // She keeps swinging until she gets here.
 pub var goal = Stop.rest
@@ -127,7 +127,7 @@ fn save() {
 // Takes up the saved game with the swing at rest, as when another tab has played on.
 fn resume() {
   @game = @bookmark.value.resume()
-  @seen = @bookmark.value.seen
+  @seen = @bookmark.value.surprises_seen()
   @goal = :rest
   @came_from = :rest
   @progress = 1.0

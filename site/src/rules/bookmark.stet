@@ -3,6 +3,7 @@ import json { Json }
 import ./calendar { Reach }
 import ./game { Game }
 import ./plan { Plan }
+import ./prospects { surprises }
 import ./street { Sight }
 import ./timeline { Timeline, keeps_today }
 
@@ -29,10 +30,16 @@ pub fn Bookmark.resume(self) -> Game {
 
   claim result.swing.stop == :rest
 
-  makes_sense = @plan.acts.all((chance, act) => chance.allows(act))
-  if makes_sense and Timeline.of(@plan) is some(timeline) {
-    Game(timeline: timeline, highest: @highest)
-  } else {
-    Game()
-  }
+  timeline = @timeline() else return Game()
+  Game(timeline: timeline, highest: @highest)
+}
+
+// Each surprise that she has seen, once. There are none in a street that starts afresh.
+pub fn Bookmark.surprises_seen(self) -> List<Sight> {
+  if @timeline() is none { return [] }
+  Set.of(@seen).keys().filter(sight => surprises.has(sight))
+}
+
+fn Bookmark.timeline(self) -> Timeline? {
+  if @plan.acts.all((chance, act) => chance.allows(act)) { Timeline.of(@plan) } else { none }
 }

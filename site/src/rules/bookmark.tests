@@ -11,3 +11,13 @@ test "changes that would show today, or that make no sense, aren't resumed" {
     expect Bookmark.of(Bookmark { plan: plan_of([change]), highest: :week }.resume()) == Bookmark {}
   }
 }
+
+test "only real surprises are resumed, once each, and none with a game that's dropped" {
+  seen: List<Sight> = [:roses, :kite, :flood, :roses]
+  expect Bookmark { seen }.surprises_seen() == [Sight.roses, Sight.kite]
+  expect Bookmark { plan: plan_of([deed(:gate)]), seen }.surprises_seen().is_empty()
+}
+
+test "any bookmark reads back as it was saved" (bookmark: Bookmark) {
+  expect json.decode<Bookmark>(json.encode(bookmark)) == bookmark
+}

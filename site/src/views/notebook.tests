@@ -38,3 +38,12 @@ test "starting over asks first, and works in mid-air" {
   tab.click("Notebook")
   expect tab.is_visible("It's blank so far. Pump the swing to fill it.")
 }
+
+test "the surprises in a saved game are checked, on a reload and from another tab" {
+  tab = open_page()
+  tab.store(:local, "bookmark", `{"seen":["kite","kite","flood"]}`)
+  if each(false, true) { tab.reload() }
+  tab.click("Notebook")
+  expect tab.is_visible("Surprises seen: 1 of 10")
+  expect tab.texts(css(".surprises li")) == ["A paper kite flies over the green."]
+}
