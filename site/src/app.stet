@@ -10,6 +10,9 @@ import ./views/notebook { Notebook }
 import ./views/refusal { RefusalDialog }
 import ./views/stage { Stage }
 
+// Whatever handler asks for it, her changes are never wiped until she has said yes.
+claim before play.start_over() { dialog.confirm returned true }
+
 view Page() {
   var shows_notebook = false
 
