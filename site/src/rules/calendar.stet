@@ -55,3 +55,11 @@ expect describe(8 * month) == "In 8 months"
 expect describe(-10 * year + day) == "10 years ago"
 expect Reach.hour.lower() is none and Reach.sixty_years.higher() is none
 expect Reach.week.lower() == Reach.hour and Reach.week.higher() == Reach.year
+
+test "each swing goes as far as its words say" {
+  expect Reach.all.map(reach => (reach.minutes, reach.span, reach.short_span)) == [
+    (60, "an hour", "1 hr"), (10_080, "a week", "1 wk"), (525_600, "a year", "1 yr"),
+    (5_256_000, "ten years", "10 yr"), (15_768_000, "thirty years", "30 yr"),
+    (31_536_000, "sixty years", "60 yr"),
+  ]
+}

@@ -1,5 +1,12 @@
 import test_tabs { BrowserTab, TestColor, css, wait }
-import ../helpers { open_page, outlook, swing, tamper }
+import ../helpers { go_to, open_game, open_page, outlook, swing, tamper }
+import ../paint/helpers as spots { spot_of }
+import ../rules/calendar { Reach }
+import ../rules/history { street_at }
+import ../rules/plan { Plan }
+import ../rules/street { Sight }
+import ../rules/swing as stops { Stop }
+import ./clues { clue }
 
 with test_tabs
 
@@ -100,6 +107,68 @@ test "on the way back, the future closes up and today shows through" {
   expect colors(tab, shop_front) == shutters
   wait(600ms)
   expect colors(tab, shop_front) == open_shop
+}
+
+test "at every height, the two ends are mirror images in the picture and on the ruler" {
+  set_time_limit(120s)
+  tab = open_game(Plan {})
+  expect tab.texts(css(".mark")).join(", ")
+    == "60 yr, 30 yr, 10 yr, 1 yr, 1 wk, 1 hr, Today, 1 hr, 1 wk, 1 yr, 10 yr, 30 yr, 60 yr"
+  hand = TestColor { r: 233, g: 180, b: 140, a: 255 }
+  bead = TestColor { r: 255, g: 209, b: 102, a: 255 }
+  for i, degrees in [26.0, 37.0, 48.0, 59.0, 70.0, 81.0] {
+    (across, down) = (degrees.to_radians().sin(), degrees.to_radians().cos())
+    (back, front) = (Stop.back(Reach.all[i]), Stop.front(Reach.all[i]))
+    for (stop, other_end, side) in [(back, front, -1.0), (front, back, 1.0)] {
+      go_to(tab, stop)
+      wait(1s)
+      expect colors(tab, [
+        (800.0 + side * 213.0 * across, 580.0 + 213.0 * down),
+        (800.0 - 371.0 * across, 565.0 + 371.0 * down),
+        (800.0 + 371.0 * across, 565.0 + 371.0 * down),
+      ]) == [hand, bead, bead]
+      expect tab.attribute(css("[aria-current=time]"), "aria-label") == title_of(stop)
+      expect tab.attribute(css(".mirror"), "aria-label") == title_of(other_end)
+    }
+  }
+}
+
+// A sight that's at or beside each thing, in the picture of its own time.
+table sight_near(chance: Chance) -> Sight {
+  :gate or :letterbox        => :dog_home
+  :umbrella or :old_umbrella => :finch_old
+  :top_sack or :bottom_sack  => :sacks
+  :grass or :sign            => :council_sign
+  :caravan                   => :caravan_jacked
+  :book                      => :finch_reading
+  :slate                     => :slate_loose
+  :clock or :old_clock       => :clock_open
+  :van                       => :van_parked
+  :paint                     => :finch_man
+  :wall or :bank             => :wall_half_built
+  :sapling                   => :elm_sapling
+  :label or :capsule         => :capsule_pit
+}
+
+test "each pin stands by its thing, and opens it" {
+  set_time_limit(120s)
+  tab = open_game(Plan {})
+  for reach in Reach.all {
+    go_to(tab, :back(reach))
+    for i, chance in chances_at(reach) {
+      label = "Look at {i + 1}: {pin_of(chance).name}"
+      (picture, pin) = (tab.bounding_box(css("#street")), tab.bounding_box(label))
+      spot = spot_of(sight_near(chance))
+      across = (pin.x - picture.x) * width / picture.width - spot.x
+      down = (pin.y - picture.y) * width / picture.width - spot.y
+      expect street_at(Plan {}, -reach.minutes).has(sight_near(chance))
+      expect (chance, across.abs() < 125.0 and down.abs() < 125.0) == (chance, true)
+
+      tab.click(label)
+      expect tab.attribute(css(".open .thing"), "id") == "chance-{chance.name}"
+      expect tab.texts(css(".clue")) == [clue(chance).replace("\n", " ").trim()]
+    }
+  }
 }
 
 test "each past has a pin for each thing in its list, all inside the picture, on a phone too" {
