@@ -22,6 +22,19 @@ test "her changes and her height outlast a reload" {
   expect outlook(tab) == "Biscuit is safe"
 }
 
+test "a change and a new height are kept even if she reloads in mid-air" {
+  tab = open_page()
+  tab.click("Swing back")
+  wait(1s)
+  expect tab.count(css(".leaf[aria-busy=true]")) == 1
+  tab.reload()
+  swing(tab, "An hour ago")
+  tab.click("The furled umbrella")
+  tab.click("Hide a letter in Mr Finch's umbrella")
+  tab.reload()
+  expect tab.is_visible("1 of 6 put right")
+}
+
 test "two tabs build on each other's changes, even with a refusal open in one" {
   set_time_limit(120s)
   first = open_page()

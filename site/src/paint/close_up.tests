@@ -60,8 +60,12 @@ test "every refusal's two pictures differ in each fact that would break" with te
   expect tab.count(css(".comparison")) == refusal.broken.size
   for i, feature in refusal.broken {
     sights = [first_today(), refusal.would_be].filter_map(street => street.look(feature))
-    for (side, street) in [(".is", first_today()), (".would-be", refusal.would_be)] {
+    for (side, caption, street) in [
+      (".is", "today", first_today()),
+      (".would-be", "it would be", refusal.would_be),
+    ] {
       figure = ".comparison:nth-of-type({i + 1}) {side}"
+      expect tab.texts(css("{figure} b")).map(text => text.lower_ascii()) == [caption]
       expect tab.texts(css("{figure} span")) == [street.fact(feature)]
       expect sights.filter(sight => shows(tab, "{figure} canvas", sight, street))
         == sights.filter(sight => street.has(sight))

@@ -20,6 +20,29 @@ test "a diary begins where the lower swing's left off" {
   expect outline([hide(:seeds, :bottom_sack)], :week) == [("In 5 days", true), ("In 6 days", false)]
 }
 
+test "left alone, the diaries tell each moment of the future once, in order" {
+  expect Reach.all.map(reach => outline([], reach).map(moment => moment.0).join(", ")) == [
+    "In 40 minutes, In 50 minutes",
+    "In 5 days, In 6 days",
+    "In 8 months, In 11 months",
+    "In 3 years, In 8 years, In 9 years, In 10 years",
+    "In 15 years, In 30 years",
+    "In 59 years",
+  ]
+}
+
+fn last_words(changes: [Change], reach: Reach) -> Text {
+  diary(plan_of(changes), reach).last()?.words else ""
+}
+
+test "a trouble that's half mended says what's still missing" {
+  expect last_words([hide(:letter, :book)], :ten_years).ends_with("had no money to mend it.")
+  expect last_words([hide(:savings, :book)], :ten_years).ends_with("but nobody knew of the rot.")
+  expect last_words([], :ten_years).ends_with("and there was no money to mend it.")
+  expect last_words(solution()[1..], :sixty_years).ends_with("too much of the street is lost.")
+  expect last_words(solution()[..9], :sixty_years).ends_with("until the diggers come.")
+}
+
 test "a diary also follows this swing's changes, however early they come to light" {
   expect outline([deed(:van), hide(:seeds, :wall)], :thirty_years)
     == [("In 8 years", true), ("In 15 years", false), ("In 30 years", true)]

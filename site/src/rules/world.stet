@@ -139,3 +139,9 @@ test "a gift is found once, and only when its own nook is opened" {
   world.open(:top_sack, :finch, "He looks in it too.")
   expect not world.street.has(:sunflowers) and world.story.size == 4
 }
+
+test "whoever finds a gift is said to find that gift" {
+  (finder, gift) = (Finder.all[each(0..Finder.all.size)], each(Gift.letter, :savings, :seeds))
+  word = if finder == :wren and gift == :letter { "handwriting" } else { gift.name }
+  expect news_of(finder, gift).contains(word)
+}
