@@ -30,29 +30,48 @@ The brief is silent on these, so here is what the page does.
 
 ## The rules that it keeps
 
-These are proved, for calls that return, in `site/src/rules`:
+These are proved, for calls that return. All but the last are in `site/src/rules`.
 
 - **Today never changes.** After any accepted changes, every visible fact of today is as it first
   was. That's checked on every change and on every saved game, by playing history through again, and
   the proof is that nothing gets past the check.
-- **A refusal is honest.** A change is refused just when it would break a visible fact of today. The
-  refusal names all the facts that would break and no others, and leaves the game as it was.
+- **A refusal is honest.** A change that she can reach is refused just when it would break a visible
+  fact of today. The refusal names all the facts that would break and no others, holds today as it
+  would have been, and leaves the game as it was.
+- **Each scene is recomputed from all the accepted changes.** A stop's scene is history replayed to
+  that stop's own time. The replay plays every event up to then, once and in order. It makes every
+  standing change up to then, and no other, each at the time that she swung back to.
 - **One thing, at the back.** A change is accepted only at the back of a swing to its own time, and
-  only once in that swing. It alters one thing, and all the other changes stand.
+  only once in that swing. It alters one thing, and all the other changes stand. At the back of each
+  new swing she may try any change of that time, or swap one, or take one back.
 - **The two ends match.** From the past she always goes to the future that's equally far from today,
   and there's no other way into the future. A higher swing goes further.
+- **A saved game resumes whole or not at all.** Once it has been read, it gives back all of her
+  changes and her height, unless a change makes no sense or would show today.
+- **Start over waits for her yes.** This rests on Stet's experimental model of a page.
 
-These are only tested:
+The proofs stop short of what each event and change does to the street, and of all that the page
+shows. So these are only tested:
 
-- **Each forward scene is recomputed from all the accepted changes.** No scene is saved. Each comes
-  from playing the street's history from its start.
-- That the history itself is right: who finds what and when, and what they do with it. The proofs
-  take its account of today on trust.
-- That a change leaves alone all that came before it, that accepted changes can always be undone in
-  reverse order, and that the street can be saved.
-- That the words and the picture show what the rules work out. The street's painter is given only
-  the visible facts, and tests read back the text and some of the pixels.
-- The controls, saving, two tabs, and the fit on a phone. No test listens to the sound.
+- **That the history is right.** `rules/model.tests` has a second account of the puzzle, with no
+  history in it. The two agree on all 13 scenes for each of the 81,920 sets of changes that can
+  stand. They agree on the verdict for every change, after each of the 80 ways to take the chances
+  that today could show, and after random play with the rest.
+- **That the picture is of the right street.** Five games that have all 61 sights are swung to every
+  stop, and one pixel of each sight says whether it's drawn. Every page test also checks that the
+  views are given each stop's own scene. The rest of each drawing has only been looked at.
+- **That a refusal shows its fact.** For each of the 18 ways to spoil today, the fact's pixel is
+  inside the frame, and in one close-up but not the other.
+- **That the hints work.** Each answer is followed from its words alone. No test checks what the
+  first two hints or the clues say.
+- That the two ends are drawn as mirror images, that each pin stands near its thing, and that each
+  leaf tells of its own time.
+- That a change leaves alone all that came before it, and that accepted changes can always be undone
+  in reverse order.
+- The controls, writing and reading a saved game, its surprises, two tabs, and the fit on a phone.
+  No test listens to the sound.
+
+If you move or recolor a sight, or change a wash over the picture, update `paint/helpers.tests`.
 
 ## Other things that you'd notice
 
@@ -61,7 +80,8 @@ These are only tested:
   in mid-air add up, and a swing is always finished before the next begins.
 - Her changes, her height and the surprises that she has seen are kept in the browser. After a
   reload, or when another tab plays on, the swing is at rest. A saved game that can't be read, or
-  that would show today, starts afresh. The Notebook has **Start over**.
+  that would show today, starts afresh. A tab that has missed another's save takes it up at her next
+  move, and drops a change that she asks for then. The Notebook has **Start over**.
 - If the device asks for less motion, she goes straight to each end and the weather stands still.
 
 ## The code
