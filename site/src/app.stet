@@ -10,7 +10,7 @@ import ./views/notebook { Notebook }
 import ./views/refusal { RefusalDialog }
 import ./views/stage { Stage }
 
-// Whatever handler asks for it, her changes are never wiped until she has said yes.
+// Whichever handler starts the game over, it has to get her yes first.
 claim before play.start_over() { dialog.confirm returned true }
 
 view Page() {
