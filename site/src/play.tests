@@ -6,6 +6,9 @@ import ./rules/helpers as rules { deed, plan_of, take_back }
 
 with test_tabs
 
+// Another tab's game, in which the bakery has been saved.
+const bakery_saved = `{"highest":"week","plan":{"acts":[["bottom_sack",{"hide":"savings"}]]}}`
+
 fn save_biscuit(tab: BrowserTab) {
   swing(tab, "Swing back")
   tamper(tab, "The furled umbrella", "Hide a letter in Mr Finch's umbrella")
@@ -89,8 +92,7 @@ test "a tab that has missed another's save doesn't write over it" {
   tab = open_page()
   swing(tab, "Swing back")
   tab.click("The furled umbrella")
-  elsewhere = `{"highest":"week","plan":{"acts":[["bottom_sack",{"hide":"savings"}]]}}`
-  tab.store(:local, "bookmark", elsewhere, is_heard: false)
+  tab.store(:local, "bookmark", bakery_saved, is_heard: false)
   swing(tab, if is_altering { "Hide seeds in Mr Finch's umbrella" } else { "Pump higher" })
   expect heading(tab) == if is_altering { "Today" } else { "A week from now" }
   expect not tab.is_visible("Accepted. Today looks exactly the same.")
@@ -116,4 +118,27 @@ test "two tabs can't spoil today with two changes that are each harmless" {
   expect heading(second) == "Today"
   make_change(second, take_back(:van))
   expect second.texts(css(".would-be span")) == ["A tall willow leans over the brook."]
+}
+
+test "a save that's missed in mid-air isn't written over" {
+  tab = open_page()
+  tab.click("Pump higher")
+  tab.click("Pump higher")
+  tab.store(:local, "bookmark", bakery_saved, is_heard: false)
+  wait_for_swing(tab)
+  tab.reload()
+  expect tab.is_visible("1 of 6 put right")
+}
+
+test "a tab whose own save failed doesn't write over another's" {
+  set_time_limit(120s)
+  first = open_page()
+  first.set_storage_full(true)
+  swing(first, "Pump higher")
+  first.set_storage_full(false)
+  second = open_page()
+  save_biscuit(second)
+  swing(first, "Pump higher")
+  second.reload()
+  expect second.is_visible("1 of 6 put right")
 }
