@@ -13,6 +13,9 @@ import ./views/stage { Stage }
 // Whichever handler starts the game over, it has to get her yes first.
 claim before play.start_over() { dialog.confirm returned true }
 
+// Nothing else can write over the saved game.
+claim never uses Storage.set except [play.save, play.start_over, chimes.toggle]
+
 view Page() {
   var shows_notebook = false
 

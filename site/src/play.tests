@@ -1,8 +1,9 @@
+import json
 import test_tabs { BrowserTab, css, open_tab, wait }
 import ./helpers {
   heading, make_change, open_game, open_page, outlook, swing, tamper, wait_for_swing,
 }
-import ./rules/helpers as rules { deed, plan_of, take_back }
+import ./rules/helpers as rules { deed, hide, plan_of, take_back }
 
 with test_tabs
 
@@ -141,4 +142,37 @@ test "a tab whose own save failed doesn't write over another's" {
   swing(first, "Pump higher")
   second.reload()
   expect second.is_visible("1 of 6 put right")
+}
+
+// These reach two new heights, make a change and see a surprise, which is all that's ever saved.
+const presses: List<Text> = [
+  "Swing back",
+  "Pump higher",
+  "An hour ago",
+  "The furled umbrella",
+  "Hide seeds in Mr Finch's umbrella",
+]
+
+fn saved_changes(tab: BrowserTab) -> List<Change> {
+  json.decode<Bookmark>(tab.stored(:local, "bookmark") else "\{}").plan.changes()
+}
+
+test "another tab's change is never erased, at whatever moment this one fails to hear of it" {
+  set_time_limit(120s)
+  (was_full, moment) = (each(false, true), each(0..presses.size))
+  tab = open_page()
+  tab.set_frame_rate(1)
+  tab.set_storage_full(was_full)
+  for i, button in presses {
+    // The things in the past are gone if the tab has taken up the other's game.
+    if tab.is_visible(button) { tab.click(button) }
+    if i == moment {
+      tab.set_storage_full(false)
+      tab.store(:local, "bookmark", bakery_saved, is_heard: was_full)
+    }
+
+    wait_for_swing(tab)
+  }
+
+  expect saved_changes(tab).has(hide(:savings, :bottom_sack))
 }
