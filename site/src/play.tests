@@ -176,3 +176,14 @@ test "another tab's change is never erased, at whatever moment this one fails to
 
   expect saved_changes(tab).has(hide(:savings, :bottom_sack))
 }
+
+test "a change that couldn't be saved is saved at her next swing, once there's room" {
+  set_time_limit(120s)
+  tab = open_page()
+  tab.set_storage_full(true)
+  save_biscuit(tab)
+  tab.set_storage_full(false)
+  swing(tab, "Drag feet")
+  tab.reload()
+  expect tab.is_visible("1 of 6 put right")
+}
