@@ -187,3 +187,22 @@ test "a change that couldn't be saved is saved at her next swing, once there's r
   tab.reload()
   expect tab.is_visible("1 of 6 put right")
 }
+
+fn notebook(tab: BrowserTab) -> List<Text> {
+  tab.click("Notebook")
+  tab.texts(css("dialog"))
+}
+
+test "whatever couldn't be saved outlasts a reload, after one swing with room for it" {
+  set_time_limit(120s)
+  last = each(0..presses.size)
+  tab = open_page()
+  tab.set_frame_rate(1)
+  tab.set_storage_full(true)
+  for button in presses[..last + 1] { swing(tab, button) }
+  tab.set_storage_full(false)
+  swing(tab, "Drag feet")
+  played = notebook(tab)
+  tab.reload()
+  expect notebook(tab) == played
+}
