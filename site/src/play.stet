@@ -122,9 +122,10 @@ fn catch_up() { @bookmark.read_again() }
 fn save() {
   catch_up()
   latest = Bookmark.of(@game, seen: @seen)
+  if latest == @bookmark.value and not @bookmark.has_failed { return }
 
   // Unlike `set`, this won't erase another tab's save after one of this tab's has failed.
-  if latest != @bookmark.value { @bookmark.change(saved => saved = copy latest) }
+  @bookmark.change(saved => saved = copy latest)
 }
 
 // Takes up the saved game with the swing at rest, as when another tab has played on.

@@ -190,7 +190,7 @@ test "a change that couldn't be saved is saved at her next swing, once there's r
 
 fn notebook(tab: BrowserTab) -> List<Text> {
   tab.click("Notebook")
-  tab.texts(css("dialog"))
+  tab.texts(css("dialog .swing, dialog .surprises li"))
 }
 
 test "whatever couldn't be saved outlasts a reload, after one swing with room for it" {
