@@ -206,3 +206,10 @@ test "whatever couldn't be saved outlasts a reload, after one swing with room fo
   tab.reload()
   expect notebook(tab) == played
 }
+
+test "a tab that missed Start over doesn't hand the new game the old one's height" {
+  tab = open_game(plan.Plan {})
+  tab.store(:local, "bookmark", "\{}", is_heard: false)
+  swing(tab, "Sixty years from now")
+  expect tab.is_disabled("A week from now")
+}
