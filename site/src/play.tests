@@ -3,7 +3,9 @@ import test_tabs { BrowserTab, css, open_tab, wait }
 import ./helpers {
   heading, make_change, open_game, open_page, outlook, swing, tamper, wait_for_swing,
 }
-import ./rules/helpers as rules { deed, hide, plan_of, take_back }
+import ./rules/helpers as rules { all_stops, deed, hide, plan_of, take_back }
+import ./rules/plan { Plan }
+import ./views/words { title_of }
 
 with test_tabs
 
@@ -208,8 +210,24 @@ test "whatever couldn't be saved outlasts a reload, after one swing with room fo
 }
 
 test "a tab that missed Start over doesn't hand the new game the old one's height" {
-  tab = open_game(plan.Plan {})
+  tab = open_game(Plan {})
   tab.store(:local, "bookmark", "\{}", is_heard: false)
   swing(tab, "Sixty years from now")
   expect tab.is_disabled("A week from now")
+}
+
+test "no press in a tab that missed a lower game's save gains more than one height" {
+  set_time_limit(120s)
+  tab = open_game(Plan {})
+  higher_game = tab.stored(:local, "bookmark")
+  lower_game = json.encode(Bookmark { highest: :hour })
+  marks = all_stops().map(stop => title_of(stop))
+  for button in marks + ["Swing back", "Pump higher", "Drag feet"] {
+    tab.store(:local, "bookmark", higher_game)
+    swing(tab, "Thirty years from now")
+    tab.store(:local, "bookmark", lower_game, is_heard: false)
+    swing(tab, button)
+    expect (button, tab.is_enabled("An hour ago"), tab.is_enabled("A year ago"))
+      == (button, true, false)
+  }
 }
