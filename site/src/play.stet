@@ -48,7 +48,8 @@ tested claim @last_scene == street_at(@game.timeline.plan, @came_from.time())
 pub fn prefers_stillness() -> Bool { Window.matches_media("(prefers-reduced-motion: reduce)") }
 
 pub fn swing_to(to: Stop) {
-  catch_up()
+  // If the game has been played on elsewhere, she may have picked a height that it hasn't reached.
+  if catch_up() and to.reach() is some(reach) and not @game.swing.has_reached(reach) { return }
   @goal = to
   fly()
 }
@@ -57,8 +58,7 @@ pub fn choose(chance: Chance?) { @chosen = chance }
 
 // An accepted change sends her forward, to see what came of it.
 pub fn alter(change: Change) {
-  catch_up()
-  if @is_moving { return }
+  if catch_up() or @is_moving { return }
   match @game.alter(change) {
     :accepted => {
       save()
@@ -116,11 +116,15 @@ pub fn start_over() {
 }
 
 // A tab that was frozen may have missed another's save, and mustn't write over it. If there is one,
-// this resumes it.
-fn catch_up() { @bookmark.read_again() }
+// this resumes it and returns true.
+fn catch_up() -> Bool {
+  known = copy @bookmark.value
+  @bookmark.read_again()
+  @bookmark.value != known
+}
 
 fn save() {
-  catch_up()
+  if catch_up() { return }
   latest = Bookmark.of(@game, seen: @seen)
   if latest == @bookmark.value and not @bookmark.has_failed { return }
 
