@@ -45,6 +45,9 @@ tested claim @today == first_today()
 tested claim @scene == street_at(@game.timeline.plan, @game.swing.stop.time())
 tested claim @last_scene == street_at(@game.timeline.plan, @came_from.time())
 
+// She's never left at the back of a swing whose one change has been used, where no button works.
+tested claim not @game.has_altered
+
 pub fn prefers_stillness() -> Bool { Window.matches_media("(prefers-reduced-motion: reduce)") }
 
 pub fn swing_to(to: Stop) {
