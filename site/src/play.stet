@@ -82,6 +82,8 @@ pub fn dismiss_refusal() { @refusal = none }
 action fly() {
   skip if running
 
+  // She leaves before the first frame, so that no other move can keep her here.
+  if @is_moving { take_off() }
   var last_frame = await Window.next_frame()
   while @is_moving {
     if @progress >= 1.0 { take_off() }
