@@ -1,5 +1,8 @@
 import test_tabs { TestColor, css }
-import ../helpers { tamper, heading, outlook, open_page, swing, wait_for_swing }
+import ../helpers {
+  heading, make_change, open_game, open_page, outlook, swing, tamper, wait_for_swing,
+}
+import ../rules/helpers as rules { deed, hide, plan_of }
 
 with test_tabs
 
@@ -66,4 +69,12 @@ test "a refusal shows every fact that would break, even for a change to an earli
     == ["Roses climb the library's walls.", "There's no bench in the playground."]
   tab.click("Try something else")
   expect tab.texts(css(".tag")) == ["Savings"]
+}
+
+test "on a phone that's on its side, a refusal opens at the first fact that would break" {
+  tab = open_game(plan_of([hide(:savings, :old_clock), deed(:label)]))
+  tab.resize(844, 390)
+  make_change(tab, hide(:seeds, :old_clock))
+  fact = tab.bounding_box(css("span", text: "Roses climb the library's walls."))
+  expect fact.y >= 0.0 and fact.y + fact.height <= 390.0
 }
