@@ -1,5 +1,6 @@
 import test_tabs { css }
-import ./helpers { heading, open_page, swing, wait_for_swing }
+import ./helpers { heading, open_game, open_page, swing, wait_for_swing }
+import ./rules/helpers as rules { plan_of, solution }
 
 with test_tabs
 
@@ -96,4 +97,32 @@ test "today's facts are listed" {
     "A great elm stands by the brook.",
     "A bench stands in the playground.",
   ]
+}
+
+// The presses that open each dialog, when she's thirty years back with the clock picked.
+const dialog_openers: List<List<Text>> = [
+  ["Hide seeds in the library clock"],
+  ["Notebook"],
+  ["Notebook", "Start over"],
+]
+
+test "every dialog opens with its heading and the focus in sight, in any window" {
+  set_time_limit(120s)
+  buttons = dialog_openers[each(0..dialog_openers.size)]
+  tab = open_game(plan_of(solution()))
+  swing(tab, "Thirty years ago")
+  tab.click("The library clock")
+  for (width, height) in [(1280, 800), (1280, 560), (844, 390), (360, 640), (320, 480)] {
+    tab.resize(width, height)
+    for button in buttons { tab.click(button) }
+    frame = tab.bounding_box(css("dialog:focus-within"))
+    for part in ["dialog:focus-within h2", "dialog :focus"] {
+      box = tab.bounding_box(css(part))
+      is_in_sight = box.y >= frame.y and box.y + box.height <= frame.y + frame.height
+      expect (width, height, part, is_in_sight) == (width, height, part, true)
+    }
+
+    for _ in buttons { tab.press("escape") }
+    expect tab.count(css("dialog")) == 0
+  }
 }
