@@ -82,3 +82,6 @@ h3 { font-size: 0.75rem; font-weight: 700; letter-spacing: 0.08em; text-transfor
 
 dialog.light { background: var(--paper); color: #33282c }
 dialog.light > * + * { margin-top: 0.9rem }
+
+/* The focus starts on a dialog's heading, so that a tall one opens at its top. */
+dialog h2 { outline: none }

@@ -25,7 +25,7 @@ pub view Notebook(on.close) {
   }
 
   <dialog.Dialog class="notebook light" aria-labelledby="notebook-title" on.close={on.close()}>
-    <h2 id="notebook-title">"Wren's notebook"</h2>
+    <h2 id="notebook-title" tabindex="-1" autofocus>"Wren's notebook"</h2>
     if @reached.is_empty() {
       <p class="prose">"It's blank so far. Pump the swing to fill it."</p>
     }
@@ -41,7 +41,7 @@ pub view Notebook(on.close) {
       <button class="ghost" disabled={@reached.is_empty()} on.click={start_over()}>
         "Start over"
       </button>
-      <button class="primary" autofocus on.click={on.close()}>"Back to the swing"</button>
+      <button class="primary" on.click={on.close()}>"Back to the swing"</button>
     </footer>
   </dialog.Dialog>
 }

@@ -14,7 +14,7 @@ pub view RefusalDialog(refusal: Refusal) {
     on.close={play.dismiss_refusal()}
   >
     <hgroup>
-      <h2 id="refusal-title">"She would see that today"</h2>
+      <h2 id="refusal-title" tabindex="-1" autofocus>"She would see that today"</h2>
       <p>"{refusal.change.describe()}? The swing won't allow it."</p>
     </hgroup>
     for feature in refusal.broken {
@@ -25,7 +25,7 @@ pub view RefusalDialog(refusal: Refusal) {
     }
     <Happenings happenings={consequences(play.plan, refusal.change)}/>
     <footer>
-      <button class="primary" autofocus on.click={play.dismiss_refusal()}>
+      <button class="primary" on.click={play.dismiss_refusal()}>
         "Try something else"
       </button>
     </footer>
