@@ -89,3 +89,14 @@ test "the answers work whatever she has tried first, and all but the last work o
     }
   }
 }
+
+test "a game that's started over doesn't give away the answers that the last one asked for" {
+  tab = open_page()
+  swing(tab, "Pump higher")
+  for button in ["A hint", "Another hint", "The answer", "Notebook", "Start over", "Undo it all"] {
+    tab.click(button)
+  }
+
+  swing(tab, "Pump higher")
+  expect tab.texts(css(".hints p")) == [] and tab.is_visible("A hint")
+}
