@@ -1,5 +1,7 @@
-import test_tabs { css }
-import ../helpers { heading, open_page, swing, tamper }
+import test_tabs { BrowserTab, css, wait }
+import ../helpers { go_to, heading, make_change, open_game, open_page, swing, tamper }
+import ../rules/helpers as rules { hide }
+import ../rules/plan { Plan }
 
 with test_tabs
 
@@ -46,4 +48,41 @@ test "the surprises in a saved game are checked, on a reload and from another ta
   tab.click("Notebook")
   expect tab.is_visible("Surprises seen: 1 of 10")
   expect tab.texts(css(".surprises li")) == ["A paper kite flies over the green."]
+}
+
+// All that the page shows on the way up, at both ends of each swing and then in the notebook.
+fn tour(tab: BrowserTab) -> List<Text> {
+  var screens: List<Text> = [tab.screen()]
+  for _ in Reach.all {
+    for button in ["Pump higher", "Swing back"] {
+      swing(tab, button)
+      screens.push(tab.screen())
+    }
+  }
+
+  tab.click("Notebook")
+  screens + [tab.screen()]
+}
+
+test "after Start over, in this tab or another, every page reads as it does on a first visit" {
+  set_time_limit(120s)
+  tab = open_game(Plan {})
+  make_change(tab, hide(:seeds, :umbrella))
+  for reach in Reach.all {
+    go_to(tab, :back(reach))
+    tab.click("A hint")
+  }
+
+  tab.click("The time capsule")
+  if each(false, true) {
+    tab.store(:local, "bookmark", "\{}")
+  } else {
+    for button in ["Notebook", "Start over", "Undo it all"] { tab.click(button) }
+  }
+
+  wait(10s)
+  screens = tour(tab)
+  tab.store(:local, "bookmark", none)
+  tab.reload()
+  expect screens == tour(tab)
 }
