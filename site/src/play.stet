@@ -30,6 +30,9 @@ pub var progress = 1.0
 pub var chosen: Chance? = none
 pub var refusal: Refusal? = none
 
+// How many hints she has asked for about each trouble. They aren't saved.
+pub var hints_given = Map<Reach, Int>()
+
 pub live stop = @game.swing.stop
 pub live is_moving = @progress < 1.0 or @stop != @goal
 
@@ -58,6 +61,8 @@ pub fn swing_to(to: Stop) {
 }
 
 pub fn choose(chance: Chance?) { @chosen = chance }
+
+pub fn give_hint(reach: Reach) { @hints_given.get_or_insert(reach, 0) += 1 }
 
 // An accepted change sends her forward, to see what came of it.
 pub fn alter(change: Change) {
@@ -146,4 +151,5 @@ fn resume() {
   @progress = 1.0
   @chosen = none
   @refusal = none
+  @hints_given.clear()
 }

@@ -1,11 +1,10 @@
 // Three hints for each trouble, which are given one at a time. The last gives the answer.
 import icons { Icon }
+import ../play
 import ../rules/calendar { Reach }
 
-var given = Map<Reach, Int>()
-
 pub view Hints(reach: Reach) {
-  live count = @given.get(reach) else 0
+  live count = play.hints_given.get(reach) else 0
   live all = hints_for(reach)
 
   <div class="hints" tabindex="-1">
@@ -13,7 +12,7 @@ pub view Hints(reach: Reach) {
       for hint in @all[..@count] { <p>{hint}</p> }
     </div>
     if @count < @all.size {
-      <button class="ghost small" on.click={@given[reach] = @count + 1}>
+      <button class="ghost small" on.click={play.give_hint(reach)}>
         <Icon name={icons.lightbulb}/>
         if @count == 0 { "A hint" } else if @count == 1 { "Another hint" } else { "The answer" }
       </button>
