@@ -70,6 +70,9 @@ pub fn Game.alter(edit self, change: Change) -> Verdict {
     identical(self, old self)
   }
 
+  // A saved game is dropped whole if one of its changes makes no sense, so no such change gets in.
+  claim if result is :accepted and change.act is some(act) { change.chance.allows(act) }
+
   // One thing is altered, and all her other changes stand.
   claim if result is :accepted {
     every chance: Chance {

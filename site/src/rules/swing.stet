@@ -67,6 +67,9 @@ pub fn Swing.advance(edit self, goal: Stop) {
   // A height that she has reached stays reached.
   claim (@highest?.minutes else 0) >= ((old @highest)?.minutes else 0)
 
+  // No height counts as reached until she has swung that far.
+  claim @highest == old @highest or @highest == @stop.reach()
+
   // A goal in the past that's within her limit is reached as soon as the last swing has ended.
   claim if (old @stop).time() >= today and -(old self).limit().minutes <= goal.time() <= today {
     @stop == goal
