@@ -25,9 +25,7 @@ pub view RefusalDialog(refusal: Refusal) {
     }
     <Happenings happenings={consequences(play.plan, refusal.change)}/>
     <footer>
-      <button class="primary" on.click={play.dismiss_refusal()}>
-        "Try something else"
-      </button>
+      <button class="primary" on.click={play.dismiss_refusal()}>"Try something else"</button>
     </footer>
   </dialog.Dialog>
 }
