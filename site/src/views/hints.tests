@@ -1,6 +1,10 @@
 import test_tabs { css }
 import ../helpers { go_to, make_change, open_game, open_page, swing, tamper }
-import ../rules/helpers as rules { deed, hide, reachable_timelines, risky_chances, safe_nooks }
+import ../rules/calendar { day, year }
+import ../rules/helpers as rules {
+  deed, hide, plan_of, reachable_timelines, risky_chances, safe_nooks,
+}
+import ../rules/history { street_at }
 import ../rules/plan { Chance, Change, Gift, Plan }
 import ../rules/prospects { is_rescued }
 
@@ -99,4 +103,16 @@ test "a game that's started over doesn't give away the answers that the last one
 
   swing(tab, "Pump higher")
   expect tab.texts(css(".hints p")) == [] and tab.is_visible("A hint")
+}
+
+test "the hints' lengths of time are the history's" {
+  seeds = plan_of([deed(:van), hide(:seeds, :wall)])
+  expect hints_for(:thirty_years)[0].contains("eight years from now")
+  expect street_at(seeds, 8 * year - day).look(:willow) is none
+  expect street_at(seeds, 8 * year).has(:willow_young)
+
+  expect hints_for(:ten_years)[1].contains("in the next ten years")
+  for chance in [Chance.book, :clock] {
+    expect street_at(plan_of([hide(:letter, chance)]), 10 * year).has(:roof_appeal)
+  }
 }
