@@ -31,3 +31,8 @@ test "each clue's length of time is the history's" {
   expect street_at(pink, repainted - day).has(:pink_door)
   expect not street_at(pink, repainted).has(:pink_door)
 }
+
+test "no clue says that a thing is still as it was, when it's shown after she has altered it" {
+  expect not clue(:label).contains("It says “Open in 50 years”")
+  expect not clue(:paint).contains("He's about to do his door")
+}
