@@ -27,6 +27,7 @@ pub table pin_of(chance: Chance) -> Pin {
   :capsule      => Pin { name: "The time capsule", x: 1266, y: 894 }
 }
 
+// These have to be true whether or not she has altered the thing.
 pub fn clue(chance: Chance) -> Str {
   match chance {
     :gate => "It has stood open for years, and anyone can see that from the playground."
@@ -49,7 +50,7 @@ pub fn clue(chance: Chance) -> Str {
     :clock => "It has just been cleaned, and won't be opened again for nineteen years."
     :van => "It's parked on the slope above the wall, and its brake is creaking."
     :paint => """
-      He's about to do his door. He repaints it every twenty-five years, and always buys green.
+      It's for his door. He repaints that every twenty-five years, and always buys green.
       """
     :old_clock => "It has just been cleaned, and won't be opened again for twenty years."
     :wall => """
@@ -57,7 +58,8 @@ pub fn clue(chance: Chance) -> Str {
       """
     :bank => "It's soft, wet and sunny. Anything would come up here by spring."
     :sapling => "It's no taller than a man. It's hard to believe how big it gets."
-    :label => "It says “Open in 50 years”, and the ink is still wet."
-    :capsule => "There's a purse of new coins in it, a newspaper, and room for one thing more."
+    :label => "The council wrote “Open in 50 years” on it, and the ink is still wet."
+    :capsule =>
+      "There's a purse of new coins in it, a newspaper, and a corner for one thing of hers."
   }
 }
