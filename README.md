@@ -27,6 +27,13 @@ The brief is silent on these, so here is what the page does.
   swing's one change, and is refused like any other if today would show it. So is swapping a gift.
 - **What is visible?** The 34 features in `rules/street.stet`. What's inside an umbrella, a sack or
   a wall isn't, and nor is what people know. The time between a change and today may look different.
+  **What she can see today** lists only the 11 sights that are there, so it leaves out such facts as
+  the open gate and the bare green.
+- **Does a surprise count if she only swings past it?** No. She has to stop at a time that shows it.
+- **Does spare money in the library's fund last?** No. The bench takes all that's there ten years
+  ago, so savings that are found before then never help with the roof.
+- **Should a save survive the browser being killed?** It's in ordinary local storage, which can then
+  lose the last minute. Stet's `:unsent` area wouldn't, but games would have to be moved there.
 
 ## The rules that it keeps
 
@@ -38,14 +45,17 @@ These are proved, for calls that return. All but the last are in `site/src/rules
 - **A refusal is honest.** A change that she can reach is refused just when it would break a visible
   fact of today. The refusal names all the facts that would break and no others, holds today as it
   would have been, and leaves the game as it was.
-- **Each scene is recomputed from all the accepted changes.** A stop's scene is history replayed to
-  that stop's own time. The replay plays every event up to then, once and in order. It makes every
-  standing change up to then, and no other, each at the time that she swung back to.
+- **Each scene is recomputed from all the accepted changes.** A stop's scene is what a replay of
+  history to that stop's own time returns. The replay plays every event up to then, once and in
+  order. It makes every standing change up to then, and no other, each at the time that she swung
+  back to. That it returns the street which those events and changes left is only tested.
 - **One thing, at the back.** A change is accepted only at the back of a swing to its own time, and
-  only once in that swing. It alters one thing, and all the other changes stand. At the back of each
-  new swing she may try any change of that time, or swap one, or take one back.
+  only once in that swing. It alters one thing in a way that suits that thing, and all the other
+  changes stand. At the back of each new swing she may try any change of that time, or swap one, or
+  take one back.
 - **The two ends match.** From the past she always goes to the future that's equally far from today,
-  and there's no other way into the future. A higher swing goes further.
+  and there's no other way into the future. A higher swing goes further, and a swing marks no
+  height as reached but its own.
 - **A saved game resumes whole or not at all.** Once it has been read, it gives back all of her
   changes and her height, unless a change makes no sense or would show today.
 - **Start over waits for her yes.** This rests on Stet's experimental model of a page.
@@ -62,13 +72,15 @@ shows. So these are only tested:
   views are given each stop's own scene. The rest of each drawing has only been looked at.
 - **That a refusal shows its fact.** For each of the 18 ways to spoil today, the fact's pixel is
   inside the frame, and in one close-up but not the other.
-- **That the hints work.** Each answer is followed from its words alone. No test checks what the
-  first two hints or the clues say.
+- **That the hints work.** Each answer is followed from its words alone, and the lengths of time in
+  the clues and hints are held to the history. The rest of their words have only been read.
 - That the two ends are drawn as mirror images, that each pin stands near its thing, and that each
   leaf tells of its own time.
 - That a change leaves alone all that came before it, and that accepted changes can always be undone
   in reverse order.
-- The controls, writing and reading a saved game, its surprises, two tabs, and the fit on a phone.
+- That a tab doesn't erase a save that it hasn't heard of, and that a failed save is made good.
+- That Start over leaves nothing of the last game, and that each dialog opens at its heading.
+- The controls, writing and reading a saved game, its surprises, and the fit on a phone.
   No test listens to the sound.
 
 If you move or recolor a sight, or change a wash over the picture, update `paint/helpers.tests`.
@@ -79,9 +91,12 @@ If you move or recolor a sight, or change a wash over the picture, update `paint
 - A height that's new to her takes a pump of its own, but no trouble has to be mended first. Pumps
   in mid-air add up, and a swing is always finished before the next begins.
 - Her changes, her height and the surprises that she has seen are kept in the browser. After a
-  reload, or when another tab plays on, the swing is at rest. A saved game that can't be read, or
-  that would show today, starts afresh. A tab that has missed another's save takes it up at her next
-  move, and drops a change that she asks for then. The Notebook has **Start over**.
+  reload, or when another tab plays on, the swing is at rest and the hints are hidden again. A saved
+  game that can't be read, or that would show today, starts afresh. The Notebook has **Start over**.
+- A tab that has missed another's save takes it up at her next move or stop. It drops a change that
+  she asks for then, or a move to a height that the other hasn't reached.
+- If a save fails, a notice says so, and it's tried again at each swing. If another tab saves
+  meanwhile, that tab's game is the one that's kept, and this one plays on unsaved until a reload.
 - If the device asks for less motion, she goes straight to each end and the weather stands still.
 
 ## The code
