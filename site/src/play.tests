@@ -231,3 +231,12 @@ test "no press in a tab that missed a lower game's save gains more than one heig
       == (button, true, false)
   }
 }
+
+test "a game that's played after a saved one was dropped is kept" {
+  tab = open_page()
+  tab.store(:local, "bookmark", each("torn", `{"plan":{"acts":[["gate","do_deed"]]}}`))
+  tab.reload()
+  save_biscuit(tab)
+  tab.reload()
+  expect tab.is_visible("1 of 6 put right")
+}
