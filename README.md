@@ -17,23 +17,42 @@ It's written in Stet, whose pages are experimental. It has been tried only in Ch
     stet test --thorough --scripts   # the page tests need Chromium
     stet release                     # writes the site to site/dist
 
-## Open questions
+## The rules of the game
 
-The brief is silent on these, so here is what the page does.
-
-- **Does a refusal use up the swing's one change?** No. Only an accepted change does, and it sends
+- **A refusal doesn't use up the swing's one change.** Only an accepted change does, and it sends
   her forward at once.
-- **Can a change be undone?** Yes, at the back of a swing to the same time. That counts as the
-  swing's one change, and is refused like any other if today would show it. So is swapping a gift.
-- **What is visible?** The 34 features in `rules/street.stet`. What's inside an umbrella, a sack or
+- **A change can be undone,** at the back of a swing to the same time. That counts as the swing's
+  one change, and is refused like any other if today would show it. So is swapping a gift.
+- **What's visible is the 34 features** in `rules/street.stet`. What's inside an umbrella, a sack or
   a wall isn't, and nor is what people know. The time between a change and today may look different.
   **What she can see today** lists only the 11 sights that are there, so it leaves out such facts as
   the open gate and the bare green.
-- **Does a surprise count if she only swings past it?** No. She has to stop at a time that shows it.
-- **Does spare money in the library's fund last?** No. The bench takes all that's there ten years
-  ago, so savings that are found before then never help with the roof.
-- **Should a save survive the browser being killed?** It's in ordinary local storage, which can then
-  lose the last minute. Stet's `:unsent` area wouldn't, but games would have to be moved there.
+- **A surprise needs a stop.** It doesn't count if she only swings past it.
+- **The bench takes the library's whole fund** ten years ago, so savings that are found before then
+  never help with the roof.
+- **A killed browser may lose its last minute** of play, since the game is in ordinary local storage.
+
+## Following her secrets
+
+- **Secrets** shows each gift that lies hidden at the stop where she hangs still, in the picture and
+  in words. That's every stop from her hiding it until before it's found. It's the reader's view, so
+  it changes no verdict and no refusal's close-up. It's off at each load, and after Start over in
+  any tab. With it off, today's picture is the same whatever she has changed or been refused.
+- **A trail,** in the notebook, shows a standing gift when she hid it and when it's found, with all
+  her changes as they now stand.
+- **What rests on a change** is what taking back that change alone would do. It "Keeps today the
+  same" if that would be refused, is "Needed for" any troubles that would return, and otherwise
+  "Nothing rests on it yet".
+- **A refused gift, deed or swap is kept** once, until she makes that change. A refused taking back
+  isn't. Each shows the facts that it would break now, or "Would work now". Those that are still
+  blocked are marked in the past, and can be pressed. They're saved with the game, reach other tabs
+  and go at Start over. A game that was saved before there were any opens whole.
+- **When a change frees kept refusals,** the future where she lands names just those, until she
+  moves on. If she pumps in mid-air, that's the higher future. **Try it** swings her back with the
+  thing picked, and she makes the change herself.
+- Whatever the page says of trying or taking back a change is what the swing would answer then.
+- When Wren is ready for the motorway but too much is lost, the last future names the troubles that
+  are left.
 
 ## The rules that it keeps
 
@@ -97,7 +116,10 @@ If you move or recolor a sight, or change a wash over the picture, update `paint
   she asks for then, or a move to a height that the other hasn't reached.
 - If a save fails, a notice says so, and it's tried again at each swing. If another tab saves
   meanwhile, that tab's game is the one that's kept, and this one plays on unsaved until a reload.
-- If the device asks for less motion, she goes straight to each end and the weather stands still.
+- If the device asks for less motion, only the stop that she's going to is painted, and the weather
+  stands still.
+- On a phone, the score shows, no pins overlap and no notice covers Notebook. On its side, the
+  picture and the four swing buttons are in sight together.
 
 ## The code
 
