@@ -4,7 +4,7 @@ import ./calendar { Reach }
 import ./game { Game }
 import ./helpers { all_changes, all_stops, reachable_timelines, risky_chances, safe_nooks }
 import ./plan { Act, Chance, Change, Gift, Plan }
-import ./prospects { consequences, is_rescued }
+import ./prospects { consequences, is_rescued, troubles_in_her_way }
 import ./street { Feature, Sight }
 import ./swing { Stop }
 import ./timeline { Timeline }
@@ -168,6 +168,10 @@ fn expect_scenes_by_hand(timeline: Timeline) {
   for reach in Reach.all {
     expect is_rescued(timeline.plan, reach) == rescues(timeline.plan, reach)
   }
+
+  is_ready = holds(timeline.plan, :capsule, :letter)
+  expect troubles_in_her_way(timeline.plan)
+    == Reach.all[..5].filter(reach => is_ready and not rescues(timeline.plan, reach))
 }
 
 fn expect_verdicts_by_hand(timeline: Timeline) {

@@ -18,6 +18,13 @@ pub fn is_rescued(plan: Plan, reach: Reach) -> Bool {
   not street_at(plan, reach.minutes).has(trouble_at(reach))
 }
 
+// The troubles that let the motorway through, though Wren is ready for it. There are none if she
+// isn't ready, or if she wins.
+pub fn troubles_in_her_way(plan: Plan) -> List<Reach> {
+  if not street_at(plan, Reach.sixty_years.minutes).has(:placards) { return [] }
+  Reach.all.filter(reach => reach != :sixty_years and not is_rescued(plan, reach))
+}
+
 // The sights that rescue nothing, but that only her changes can bring about.
 pub const surprises: List<Sight> = [
   :bicycle, :sunflowers, :bunting, :window_boxes, :kite, :birdhouse, :roses, :pink_door, :slide,

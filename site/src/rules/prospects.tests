@@ -43,6 +43,11 @@ test "a trouble that's half mended says what's still missing" {
   expect last_words(solution()[..9], :sixty_years).ends_with("until the diggers come.")
 }
 
+test "Biscuit fathers the puppies" {
+  story = diary(plan_of([hide(:letter, :umbrella)]), :ten_years)
+  expect story[0].words.ends_with("Biscuit has fathered puppies.")
+}
+
 test "a diary also follows this swing's changes, however early they come to light" {
   expect outline([deed(:van), hide(:seeds, :wall)], :thirty_years)
     == [("In 8 years", true), ("In 15 years", false), ("In 30 years", true)]

@@ -66,7 +66,7 @@ pub fn book_returned(edit world: World) {
     world.remove_all([:finch, :dog, :bicycle])
     world.bring(:cottage_boarded, "Mr Finch has given up waiting for Biscuit, and moves away.")
   } else {
-    world.bring(:puppies, "Mr Finch can't stop to chat, since Biscuit has had puppies.")
+    world.bring(:puppies, "Mr Finch can't stop to chat, since Biscuit has fathered puppies.")
   }
 }
 

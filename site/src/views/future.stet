@@ -2,7 +2,7 @@
 import icons { Icon }
 import ../play
 import ../rules/calendar { Reach }
-import ../rules/prospects { diary, trouble_at }
+import ../rules/prospects { diary, trouble_at, troubles_in_her_way }
 import ./close_up { CloseUp }
 import ./happenings { Happenings }
 import ./hints { Hints }
@@ -11,6 +11,7 @@ import ./script { headline, rescued_scene, troubled_scene }
 pub view Future(reach: Reach) {
   live is_rescued = play.rescued.has(reach)
   live happenings = diary(play.plan, reach)
+  live troubles_left = if reach == :sixty_years { troubles_in_her_way(play.plan) } else { [] }
 
   <section class="outlook" class.rescued={@is_rescued}>
     <h3>
@@ -28,7 +29,16 @@ pub view Future(reach: Reach) {
   <Happenings happenings={@happenings}/>
   if not @is_rescued {
     <Hints reach={reach}/>
-    <p class="next">"Swing back {reach.span}, and see what you can do."</p>
+    if @troubles_left.is_empty() {
+      <p class="next">"Swing back {reach.span}, and see what you can do."</p>
+    } else {
+      <div class="next">
+        <p>"Wren is ready. Left to put right:"</p>
+        <ul class="facts">
+          for trouble in @troubles_left { <li>{headline(trouble, false)}</li> }
+        </ul>
+      </div>
+    }
   } else if reach.higher() is some(higher) {
     <p class="next">"Pump higher to see {higher.span} ahead."</p>
   } else {

@@ -47,3 +47,21 @@ test "a trouble that's put right out of turn is the one that's marked" {
     "The street is flooded", "The motorway has come",
   ]
 }
+
+test "when Wren is ready but too much is lost, the last future names the troubles that are left" {
+  tab = open_game(
+    plan_of(solution().filter(change => change.chance is not :bottom_sack | :caravan))
+  )
+  go_to(tab, :front(:sixty_years))
+  expect tab.texts(css(".next li")) == ["The bakery has closed", "The green is a car park"]
+  expect not tab.has_text(css(".leaf"), "Swing back")
+
+  go_to(tab, :front(:week))
+  expect tab.texts(css(".next")) == ["Swing back a week, and see what you can do."]
+}
+
+test "until Wren is ready, the last future sends her back sixty years" {
+  tab = open_game(plan_of(solution()[1..9]))
+  go_to(tab, :front(:sixty_years))
+  expect tab.texts(css(".next")) == ["Swing back sixty years, and see what you can do."]
+}
