@@ -116,6 +116,13 @@ fn take_off() {
   @chosen = none
   @came_from = @stop
   @game.advance(@goal)
+
+  // With less motion she goes the whole way at once, so that no stop on the way is painted.
+  if prefers_stillness() {
+    while @stop != @goal { @game.advance(@goal) }
+    @came_from = @stop
+  }
+
   @progress = 0.0
   save()
 }

@@ -109,6 +109,31 @@ test "on the way back, the future closes up and today shows through" {
   expect colors(tab, shop_front) == open_shop
 }
 
+test "with less motion, no frame shows a stop that she's only passing" {
+  set_time_limit(120s)
+  (from, button, to) = each(
+    (Stop.rest, "Pump higher", Stop.front(:hour)),
+    (Stop.front(:year), "Pump higher", Stop.front(:ten_years)),
+    (Stop.front(:year), "Drag feet", Stop.front(:week)),
+    (Stop.back(:year), "Sixty years ago", Stop.back(:sixty_years)),
+  )
+  tab = open_game(Plan {})
+  sky_and_grass = [(20.0, 2.0), (500.0, 950.0)]
+  pictures = [to, from].map(stop => {
+    go_to(tab, stop)
+    wait(1s)
+    colors(tab, sky_and_grass)
+  })
+
+  tab.click(button)
+  for _ in 0..16 {
+    expect pictures.has(colors(tab, sky_and_grass))
+    wait(250ms)
+  }
+
+  expect colors(tab, sky_and_grass) == pictures[0]
+}
+
 test "at every height, the two ends are mirror images in the picture and on the ruler" {
   set_time_limit(120s)
   tab = open_game(Plan {})
