@@ -38,7 +38,10 @@ main { display: grid; grid-template-columns: minmax(0, 1fr) var(--leaf-width); g
 
 .playground { display: grid; gap: 0.75rem; align-content: start }
 
-.toasts { --toasts-inset: 0.5rem auto auto 50%; translate: -50% }
+/* In a smaller window there's no room for notices in the header, so they keep to the foot. */
+@media (min-width: 72rem) and (min-height: 32.01rem) {
+  .toasts { --toasts-inset: 0.5rem auto auto 50%; translate: -50% }
+}
 
 /* The leaf of the storybook takes its height from the picture, and scrolls. */
 .leaf {
@@ -75,9 +78,24 @@ h3 { font-size: 0.75rem; font-weight: 700; letter-spacing: 0.08em; text-transfor
 @media (max-width: 56rem) {
   .page { max-width: 46rem; align-content: start; padding-inline: 0.6rem }
   .page > header h1 { font-size: 1.3rem }
-  .score { display: none }
   main { grid-template-columns: minmax(0, 1fr) }
   .leaf { contain: none }
+}
+
+@media (max-width: 36rem) {
+  .page { gap: 0.5rem; padding-top: 0.4rem }
+  .page > header { row-gap: 0 }
+  .score { order: 1; flex-basis: 100%; margin: 0 }
+}
+
+/* On a phone that's on its side, the leaf stays beside the picture, and nothing else scrolls. */
+@media (min-width: 36.01rem) and (max-height: 32rem) {
+  .page { max-width: none; align-content: center; gap: 0.25rem; padding: 0.25rem 0.6rem 0.5rem }
+  .page > header h1 { font-size: 1.3rem }
+  main { grid-template-columns: min((100dvh - 8rem) * 1.6, 62%) minmax(0, 1fr); gap: 0.6rem }
+  .playground { gap: 0.35rem }
+  .leaf { contain: size; gap: 0.5rem; padding: 0.8rem }
+  .leaf h2 { font-size: 1.4rem }
 }
 
 dialog.light { background: var(--paper); color: #33282c }

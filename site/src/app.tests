@@ -1,6 +1,9 @@
 import test_tabs { css }
-import ./helpers { heading, open_game, open_page, swing, wait_for_swing }
-import ./rules/helpers as rules { plan_of, solution }
+import ./helpers {
+  go_to, heading, is_in_sight, make_change, open_game, open_page, phones, swing, wait_for_swing,
+}
+import ./rules/helpers as rules { all_stops, hide, plan_of, solution }
+import ./rules/plan { Plan }
 
 with test_tabs
 
@@ -118,11 +121,41 @@ test "every dialog opens with its heading and the focus in sight, in any window"
     frame = tab.bounding_box(css("dialog:focus-within"))
     for part in ["dialog:focus-within h2", "dialog :focus"] {
       box = tab.bounding_box(css(part))
-      is_in_sight = box.y >= frame.y and box.y + box.height <= frame.y + frame.height
-      expect (width, height, part, is_in_sight) == (width, height, part, true)
+      is_in_frame = box.y >= frame.y and box.y + box.height <= frame.y + frame.height
+      expect (width, height, part, is_in_frame) == (width, height, part, true)
     }
 
     for _ in buttons { tab.press("escape") }
     expect tab.count(css("dialog")) == 0
+  }
+}
+
+test "on a phone, the score, the picture and the four buttons are in sight at every stop" {
+  set_time_limit(120s)
+  size = phones[each(0..phones.size)]
+  tab = open_game(plan_of(solution()))
+  tab.resize(size.0, size.1)
+  for stop in all_stops() {
+    go_to(tab, stop)
+    for part in [".score", "#street", ".controls button"] {
+      expect (stop, part, is_in_sight(tab, css(part), size)) == (stop, part, true)
+    }
+
+    expect tab.bounding_box(css("#street")).width >= 370.0
+    expect not tab.overflows_horizontally(css("html, .controls button, .mark:not(.future)"))
+  }
+}
+
+test "on a phone, no toast covers the header or the swing's buttons" {
+  set_time_limit(120s)
+  size = phones[each(0..phones.size)]
+  tab = open_game(Plan {})
+  tab.resize(size.0, size.1)
+  make_change(tab, hide(:seeds, :umbrella))
+  tab.scroll_by(css("h1"), 0, -1000)
+  notices = tab.bounding_boxes(css(".toast"))
+  expect notices.size == 2
+  for control in tab.bounding_boxes(css(".page > header > *, .controls button")) {
+    expect not notices.any(notice => notice.overlaps(control))
   }
 }

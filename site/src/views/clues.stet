@@ -2,24 +2,25 @@
 // it.
 import ../rules/plan { Chance }
 
-pub data Pin { name: Str, x: F64, y: F64 }
+// A pin hangs below its spot, unless that would crowd another on a phone.
+pub data Pin { name: Str, x: F64, y: F64, is_above: Bool = false }
 
 pub table pin_of(chance: Chance) -> Pin {
   :gate         => Pin { name: "The garden gate", x: 326, y: 566 }
-  :letterbox    => Pin { name: "The letterbox", x: 404, y: 530 }
+  :letterbox    => Pin { name: "The letterbox", x: 410, y: 512, is_above: true }
   :umbrella     => Pin { name: "The furled umbrella", x: 92, y: 556 }
   :old_umbrella => Pin { name: "The furled umbrella", x: 92, y: 556 }
-  :top_sack     => Pin { name: "The top flour sack", x: 488, y: 514 }
+  :top_sack     => Pin { name: "The top flour sack", x: 488, y: 514, is_above: true }
   :bottom_sack  => Pin { name: "The bottom flour sack", x: 488, y: 582 }
   :grass        => Pin { name: "The open grass", x: 722, y: 532 }
   :caravan      => Pin { name: "Under the caravan", x: 884, y: 540 }
-  :sign         => Pin { name: "The council's sign", x: 748, y: 468 }
+  :sign         => Pin { name: "The council's sign", x: 754, y: 424, is_above: true }
   :book         => Pin { name: "Mr Finch's library book", x: 212, y: 556 }
   :slate        => Pin { name: "The slipped slate", x: 1218, y: 350 }
-  :clock        => Pin { name: "The library clock", x: 1132, y: 240 }
+  :clock        => Pin { name: "The library clock", x: 1138, y: 196, is_above: true }
   :van          => Pin { name: "The milk van", x: 1290, y: 636 }
   :paint        => Pin { name: "Mr Finch's paint", x: 142, y: 540 }
-  :old_clock    => Pin { name: "The library clock", x: 1132, y: 240 }
+  :old_clock    => Pin { name: "The library clock", x: 1138, y: 196, is_above: true }
   :wall         => Pin { name: "The half-built wall", x: 1356, y: 530 }
   :bank         => Pin { name: "The bank of the brook", x: 1492, y: 528 }
   :sapling      => Pin { name: "The elm sapling", x: 1400, y: 486 }

@@ -43,3 +43,11 @@
   .mark { font-size: 0.7rem; line-height: 1.15; white-space: normal; word-spacing: 100vw }
   .mark:is(.troubled, .rescued)::after { inset: -0.5rem auto auto calc(50% - 0.42rem); width: 0.84rem; font-size: 0.55rem; line-height: 0.84rem }
 }
+
+@media (min-width: 36.01rem) and (max-height: 32rem) {
+  .controls { grid-template-columns: repeat(4, auto); gap: 0.25rem }
+  .controls button { min-height: 2.25rem; gap: 0.2rem; padding: 0 0.2rem; font-size: 0.78rem }
+  .ruler { gap: 1px }
+  .mark { padding: 0.35rem 0; font-size: 0.68rem }
+  .mark:is(.troubled, .rescued)::after { width: 0.84rem; font-size: 0.55rem; line-height: 0.84rem }
+}

@@ -20,6 +20,7 @@ canvas { display: block; width: 100%; height: auto }
   animation: beckon 2s infinite;
 }
 
+.pin.above { translate: 0 -100%; transform-origin: 0 100%; border-radius: 50% 50% 50% 0 }
 .pin.altered { background: var(--gold); color: #3a2a0c }
 .pin:hover, .pin[aria-pressed="true"] { background: var(--night); color: var(--gold); scale: 1.15; animation: none }
 

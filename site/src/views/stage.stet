@@ -29,6 +29,7 @@ view PinButton(chance: Chance, number: Int) {
 
   <button
     class="plain pin"
+    class.above={@pin.is_above}
     class.altered={play.plan.act(chance) is not none}
     style.left="{100.0 * @pin.x / width}%"
     style.top="{100.0 * @pin.y / height}%"

@@ -1,5 +1,5 @@
-import test_tabs { BrowserTab, TestColor, css, wait }
-import ../helpers { go_to, open_game, open_page, outlook, swing, tamper }
+import test_tabs { BoundingBox, BrowserTab, TestColor, css, wait }
+import ../helpers { go_to, open_game, open_page, outlook, phones, swing, tamper }
 import ../paint/helpers as spots { spot_of }
 import ../rules/calendar { Reach }
 import ../rules/history { street_at }
@@ -207,6 +207,33 @@ test "each past has a pin for each thing in its list, all inside the picture, on
     expect tab.count(css(".pin")) == count and tab.count(css(".thing")) == count
     expect not tab.overflows_horizontally(css("html"))
       and not tab.overflows_horizontally(css(".stage"))
+  }
+}
+
+test "on a phone, no two pins overlap, whichever is picked" {
+  set_time_limit(120s)
+  size = phones[each(0..phones.size)]
+  tab = open_game(Plan {})
+  tab.resize(size.0, size.1)
+  for reach in Reach.all {
+    go_to(tab, :back(reach))
+    for number, chance in chances_at(reach) {
+      tab.click("Look at {number + 1}: {pin_of(chance).name}")
+
+      // Each has a white edge of two pixels.
+      pins = tab.bounding_boxes(css(".pin")).map(box => {
+        BoundingBox {
+          x: box.x - 2.0,
+          y: box.y - 2.0,
+          width: box.width + 4.0,
+          height: box.height + 4.0,
+        }
+      })
+
+      for i, pin in pins {
+        expect (chance, i, pins[..i].any(other => other.overlaps(pin))) == (chance, i, false)
+      }
+    }
   }
 }
 
