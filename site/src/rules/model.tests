@@ -1,10 +1,12 @@
 // The puzzle as a reader would explain it, with no history in it. The proofs take the replay's
 // account of the street on trust, so these tests hold it to this one.
-import ./calendar { Reach }
+import ./calendar { Reach, today }
 import ./game { Game }
 import ./helpers { all_changes, all_stops, reachable_timelines, risky_chances, safe_nooks }
+import ./history { street_at, world_at }
 import ./plan { Act, Chance, Change, Gift, Plan }
 import ./prospects { consequences, is_rescued, troubles_in_her_way }
+import ./secrets { secrets_at, trails }
 import ./street { Feature, Sight }
 import ./swing { Stop }
 import ./timeline { Timeline }
@@ -174,6 +176,42 @@ fn expect_scenes_by_hand(timeline: Timeline) {
     == Reach.all[..5].filter(reach => is_ready and not rescues(timeline.plan, reach))
 }
 
+// The last stop at which a standing gift is still hidden.
+fn last_hidden(plan: Plan, chance: Chance) -> Stop {
+  match chance {
+    :umbrella => :rest
+    :bottom_sack => :front(:hour)
+    :caravan => :front(:week)
+    :book | :clock | :wall => :front(:year)
+    :old_clock => :back(:thirty_years)
+    :capsule => if plan.acts.has(:label) { :front(:thirty_years) } else { :back(:ten_years) }
+    else => panic("no gift can stand there")
+  }
+}
+
+fn expect_secrets_by_hand(plan: Plan) {
+  gifts = plan.changes().filter(change => change.act != Act.do_deed)
+  found = trails(plan)
+  expect found.size == gifts.size
+  for trail in found {
+    (chance, gift) = (trail.secret.chance, trail.secret.gift)
+    expect holds(plan, chance, gift) and chance.opening == :hide_in(trail.secret.nook)
+    expect trail.is_hidden_at(today) == (last_hidden(plan, chance).time() >= 0)
+    if trail.sight is some(sight) { expect street_at(plan, trail.time).has(sight) }
+    harvest = harvests.first_where(harvest => harvest.chance == chance)
+    expect trail.sight
+      == if harvest is some(it) and trail.is_hidden_at(today) { it.sights[Int(gift)] } else { none }
+  }
+
+  for stop in all_stops() {
+    shown = secrets_at(plan, stop.time()).sorted_by(secret => Int(secret.chance))
+    expect shown == world_at(plan, stop.time()).hidden.sorted_by(secret => Int(secret.chance))
+    expect shown.map(secret => secret.chance) == gifts.map(gift => gift.chance).filter(chance => {
+      -chance.reach.minutes <= stop.time() <= last_hidden(plan, chance).time()
+    })
+  }
+}
+
 fn expect_verdicts_by_hand(timeline: Timeline) {
   for change in all_changes() {
     var altered = copy timeline
@@ -183,7 +221,7 @@ fn expect_verdicts_by_hand(timeline: Timeline) {
   }
 }
 
-test "every scene is as it should be, for each of the 81,920 sets of changes that can stand" {
+test "every scene and secret is as it should be, for each of the 81,920 sets of changes that can stand" {
   set_time_limit(120s)
   (risky, safe) = (reachable_timelines(risky_chances()), reachable_timelines(safe_nooks))
   expect risky.size == 80 and safe.size == 1024
@@ -192,6 +230,7 @@ test "every scene is as it should be, for each of the 81,920 sets of changes tha
     var timeline = copy start
     for change in filled.plan.changes() { expect timeline.alter(change) is none }
     expect_scenes_by_hand(timeline)
+    expect_secrets_by_hand(timeline.plan)
   }
 }
 

@@ -7,13 +7,23 @@ pub data Entry { time: Int, words: Text }
 // Whoever is there when a nook is opened.
 pub type Finder = finch | baker | librarian | wren | green | brook
 
-data Hidden { nook: Nook, gift: Gift }
+// A gift in its hiding place.
+pub data Secret { key chance: Chance, nook: Nook, gift: Gift }
+
+// How a gift comes to light. `occasion` tells how its nook is opened, and `news` what the finder
+// does. `sight` is what it becomes, if anything shows yet.
+pub data Finding { secret: Secret, time: Int, occasion: Text, news: Text, sight: Sight? }
+
+pub fn Secret.hidden_at(self) -> Int { -@chance.reach.minutes }
+
+pub fn Finding.is_hidden_at(self, time: Int) -> Bool { @secret.hidden_at() <= time < @time }
 
 pub data World {
   time: Int = 0,
   street: Street = Street {},
   story: List<Entry> = [],
-  hidden: List<Hidden> = [],
+  hidden: List<Secret> = [],
+  findings: List<Finding> = [],
   deeds: List<Chance> = [],
   has_library_fund: Bool = false,
 }
@@ -44,7 +54,8 @@ pub fn World.bring(edit self, sight: Sight, words: Str) {
 // Makes one of her changes, at the time that she swung back to.
 pub fn World.alter(edit self, change: Change) {
   match (change.chance.opening, change.act) {
-    (:hide_in(nook), some(:hide(gift))) => @hidden.push(Hidden { nook, gift })
+    (:hide_in(nook), some(:hide(gift))) =>
+      @hidden.push(Secret { chance: change.chance, nook, gift })
     (:deed(_), some(:do_deed)) => @do_deed(change.chance)
     else => {}
   }
@@ -78,14 +89,11 @@ pub fn World.open(edit self, nook: Nook, finder: Finder, words: Str) {
   found = @hidden.filter(hidden => hidden.nook == nook)
   @hidden.retain(hidden => hidden.nook != nook)
   @tell(words)
-  for hidden in found {
-    if sight_from(finder, hidden.gift) is some(sight) {
-      @show(sight)
-    } else {
-      @has_library_fund = true
-    }
-
-    @tell(news_of(finder, hidden.gift))
+  for secret in found {
+    (sight, news) = (sight_from(finder, secret.gift), news_of(finder, secret.gift))
+    if sight is some(shown) { @show(shown) } else { @has_library_fund = true }
+    @tell(news)
+    @findings.push(Finding { secret, time: @time, occasion: words, news, sight })
   }
 }
 
