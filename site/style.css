@@ -33,6 +33,7 @@ body { background: var(--night) }
 .page > header button { color: var(--paper); background: none }
 .page > header button:hover { background: #ffffff1a }
 .score { margin: 0 0.5rem; color: var(--gold) }
+.secrets-switch { display: flex; align-items: center; gap: 0.45rem; min-height: 2rem; margin: 0 0.5rem; cursor: pointer }
 
 main { display: grid; grid-template-columns: minmax(0, 1fr) var(--leaf-width); gap: 1rem }
 
@@ -84,8 +85,9 @@ h3 { font-size: 0.75rem; font-weight: 700; letter-spacing: 0.08em; text-transfor
 
 @media (max-width: 36rem) {
   .page { gap: 0.5rem; padding-top: 0.4rem }
-  .page > header { row-gap: 0 }
-  .score { order: 1; flex-basis: 100%; margin: 0 }
+  .page > header { display: grid; grid-template-columns: 1fr auto auto; gap: 0 0.25rem }
+  .score { grid-area: 2 / 1; margin: 0 }
+  .secrets-switch { grid-area: 2 / 2 / auto / span 2; justify-self: end }
 }
 
 /* On a phone that's on its side, the leaf stays beside the picture, and nothing else scrolls. */

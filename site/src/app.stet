@@ -8,6 +8,7 @@ import ./views/controls { Controls, Ruler, press_key }
 import ./views/leaf { Leaf }
 import ./views/notebook { Notebook }
 import ./views/refusal { RefusalDialog }
+import ./views/secrets { SecretsSwitch }
 import ./views/stage { Stage }
 
 // Whichever handler starts the game over, it has to get her yes first.
@@ -23,6 +24,7 @@ view Page() {
     <header>
       <h1>"Higher on the Swing"</h1>
       <p class="score">"{play.rescued.size} of {Reach.all.size} put right"</p>
+      <SecretsSwitch class="secrets-switch"/>
       <button class="ghost" on.click={@shows_notebook = true}>
         <Icon name={icons.notebook_pen}/>"Notebook"
       </button>

@@ -137,7 +137,7 @@ test "on a phone, the score, the picture and the four buttons are in sight at ev
   tab.resize(size.0, size.1)
   for stop in all_stops() {
     go_to(tab, stop)
-    for part in [".score", "#street", ".controls button"] {
+    for part in [".score", ".secrets-switch", "#street", ".controls button"] {
       expect (stop, part, is_in_sight(tab, css(part), size)) == (stop, part, true)
     }
 

@@ -61,7 +61,9 @@ pub const phones: List<(Int, Int)> = [(390, 760), (844, 390)]
 // Whether all of an element is in a window of this size.
 pub fn is_in_sight(tab: BrowserTab, target: Str, size: (Int, Int)) -> Bool {
   tab.bounding_boxes(target).all(box => {
-    box.x >= 0.0 and box.x + box.width <= F64(size.0)
-      and box.y >= 0.0 and box.y + box.height <= F64(size.1)
+    box.x >= 0.0
+      and box.x + box.width <= F64(size.0)
+      and box.y >= 0.0
+      and box.y + box.height <= F64(size.1)
   })
 }

@@ -7,6 +7,7 @@ import ./rules/calendar { Reach }
 import ./rules/history { street_at }
 import ./rules/plan { Chance, Change }
 import ./rules/prospects { is_rescued, surprises }
+import ./rules/secrets { secrets_at }
 import ./rules/swing { Stop }
 import ./rules/timeline { Refusal, first_today }
 
@@ -33,6 +34,9 @@ pub var refusal: Refusal? = none
 // How many hints she has asked for about each trouble. They aren't saved.
 pub var hints_given = Map<Reach, Int>()
 
+// The Secrets switch, which isn't saved either.
+pub var shows_secrets = false
+
 pub live stop = @game.swing.stop
 pub live is_moving = @progress < 1.0 or @stop != @goal
 
@@ -42,6 +46,13 @@ pub live rescued = Reach.all.filter(reach => is_rescued(@plan, reach))
 pub live today = @game.scene(:rest)
 pub live scene = @game.scene(@stop)
 pub live last_scene = @game.scene(@came_from)
+
+// The hidden gifts that the reader is shown.
+pub live secrets = if @shows_secrets and not @is_moving {
+  secrets_at(@plan, @stop.time())
+} else {
+  []
+}
 
 // The views are given the street of each stop's own time, with all of her changes in it.
 tested claim @today == first_today()
@@ -61,6 +72,8 @@ pub fn swing_to(to: Stop) {
 }
 
 pub fn choose(chance: Chance?) { @chosen = chance }
+
+pub fn show_secrets(is_on: Bool) { @shows_secrets = is_on }
 
 pub fn give_hint(reach: Reach) { @hints_given.get_or_insert(reach, 0) += 1 }
 
@@ -159,4 +172,7 @@ fn resume() {
   @chosen = none
   @refusal = none
   @hints_given.clear()
+
+  // A game with no height has been started over, in this tab or another.
+  if @game.swing.highest is none { @shows_secrets = false }
 }

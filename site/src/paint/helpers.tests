@@ -1,5 +1,6 @@
 // Tells from a canvas's pixels which sights are in its picture.
 import test_tabs { TestColor }
+import ../rules/plan { Gift }
 import ../rules/street { Sight, Street, wounds }
 import ../rules/swing { Stop }
 
@@ -91,6 +92,16 @@ pub fn has_paint_of(pixel: TestColor, sight: Sight, street: Street, stop: Stop =
   expected = in_light(sight, street, stop)
   found = [pixel.r, pixel.g, pixel.b]
   [0, 1, 2].all(i => (expected[i] - F64(found[i])).abs() <= 4.0)
+}
+
+// The gift that has this pixel at its middle, where no wash goes over it.
+pub fn gift_in(pixel: TestColor) -> Gift? {
+  match (pixel.r << 16) | (pixel.g << 8) | pixel.b {
+    0xd9402f => :letter
+    0xffd166 => :savings
+    0x4fc04a => :seeds
+    else => none
+  }
 }
 
 // The washes that go over the whole picture, which are blended as the canvas standard says.

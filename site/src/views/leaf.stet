@@ -3,6 +3,7 @@ import ../play
 import ./future { Future }
 import ./past { Past }
 import ./present { Present }
+import ./secrets { SecretList }
 import ./words { title_of }
 
 pub view Leaf() {
@@ -11,6 +12,7 @@ pub view Leaf() {
     if play.is_moving {
       <p class="prose rushing">"The wind goes past her ears…"</p>
     } else {
+      if play.shows_secrets { <SecretList/> }
       match play.stop {
         :rest => <Present/>
         :back(reach) => <Past reach={reach}/>

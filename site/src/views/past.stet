@@ -1,9 +1,9 @@
 // The leaf for the back of a swing, where one thing can be altered.
-import icons { Icon }
 import ../play
 import ../rules/calendar { Reach }
-import ../rules/plan { Act, Chance, Change, Gift, chances_at }
+import ../rules/plan { Act, Chance, Change, chances_at }
 import ./clues { clue, pin_of }
+import ./gift_icon { GiftIcon }
 import ./hints { Hints }
 import ./script { headline, past_scene }
 
@@ -61,13 +61,5 @@ view Choices(chance: Chance, current: Act?) {
     <button class="link" on.click={play.alter(Change { chance, act: none })}>
       "Put it back as it was"
     </button>
-  }
-}
-
-view GiftIcon(gift: Gift) {
-  match gift {
-    :letter => <Icon name={icons.mail}/>
-    :savings => <Icon name={icons.coins}/>
-    :seeds => <Icon name={icons.sprout}/>
   }
 }

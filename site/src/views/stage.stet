@@ -2,9 +2,11 @@
 import browser
 import ../paint/pen { Pen, height, width }
 import ../paint/picture { Pose, paint_picture, pose_between }
+import ../paint/secrets { paint_secret }
 import ../play
 import ../rules/plan { Chance, chances_at }
 import ../rules/street { Street }
+import ../rules/world { Secret }
 import ./clues { pin_of }
 import ./words { title_of }
 
@@ -47,7 +49,7 @@ view PinButton(chance: Chance, number: Int) {
 
 fn animate(canvas: HTMLCanvasElement) {
   pen = Pen { context: canvas.get_context("2d") else return }
-  var painted: (Pose, Street, F64)? = none
+  var painted: (Pose, Street, List<Secret>, F64)? = none
   loop {
     now = await Window.next_frame()
     seconds = if play.prefers_stillness() { 0.0 } else { now / 1000.0 }
@@ -55,9 +57,10 @@ fn animate(canvas: HTMLCanvasElement) {
     far_street = if pose.near == play.stop { play.scene } else { play.last_scene }
 
     // For someone who prefers less motion, most frames are the same as the one before.
-    frame = (pose, far_street, seconds)
+    frame = (pose, far_street, play.secrets, seconds)
     if painted == frame { continue }
     paint_picture(pen, pose, play.today, far_street, seconds)
+    for secret in play.secrets { paint_secret(pen, play.scene, secret) }
     painted = frame
   }
 }
