@@ -1,7 +1,7 @@
 import json
 import test_tabs { BrowserTab, becomes_true, css, open_blank_tab, open_tab }
 import ./rules/bookmark { Bookmark }
-import ./rules/plan { Change, Plan }
+import ./rules/plan { Chance, Change, Plan }
 import ./rules/swing { Stop }
 import ./views/clues { pin_of }
 import ./views/words { title_of }
@@ -51,6 +51,11 @@ pub fn make_change(tab: BrowserTab, change: Change) {
   go_to(tab, :back(change.chance.reach))
   button = if change.act is none { "Put it back as it was" } else { change.describe() }
   tamper(tab, pin_of(change.chance).name, button)
+}
+
+// The notebook has to be open.
+pub fn open_trail(tab: BrowserTab, chance: Chance) {
+  tab.click(css("#standing-{chance.name} button"))
 }
 
 pub fn outlook(tab: BrowserTab) -> Text { tab.texts(css(".outlook h3")).join("|") }

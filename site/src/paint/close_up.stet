@@ -1,10 +1,16 @@
-// A close look at one feature of the street, for comparing two todays.
-import ../rules/street { Feature, Street }
+// A close look at one part of the street, for comparing two todays or following a gift.
+import ../rules/plan { Nook }
+import ../rules/street { Feature, Sight, Street }
+import ../rules/world { Secret }
 import ./pen { Pen, height, width }
 import ./scene { paint_street }
+import ./secrets { paint_secret, place_of }
 
 pub const close_up_width = 600.0
 pub const close_up_height = 375.0
+
+// What a close-up is of. Only a `secret` shows anything that Wren couldn't see.
+pub type Subject = feature(Feature) | sight(Sight) | place(Nook) | secret(Secret)
 
 // The middle of a feature, and how much of the picture's width it takes to show it.
 table frame_of(feature: Feature) -> (F64, F64, F64) {
@@ -26,13 +32,31 @@ table frame_of(feature: Feature) -> (F64, F64, F64) {
   :capsule or :cherry or :wren        => (1280, 830, 640)
 }
 
-pub fn paint_close_up(pen: Pen, street: Street, feature: Feature) {
-  (x, y, across) = frame_of(feature)
+fn frame_around(subject: Subject, street: Street) -> (F64, F64, F64) {
+  match subject {
+    :feature(feature) => frame_of(feature)
+
+    // It would be lost in a frame that has room for the grown tree.
+    :sight(:willow_young) => (1450, 490, 300)
+    :sight(sight) => frame_of(sight.feature)
+    :secret(secret) => frame_around(:place(secret.nook), street)
+    :place(nook) => {
+      (x, y) = place_of(nook, street)
+      (x, y - 20.0, if nook == :capsule { 520.0 } else { 340.0 })
+    }
+  }
+}
+
+pub fn paint_close_up(pen: Pen, street: Street, subject: Subject) {
+  (x, y, across) = frame_around(subject, street)
   scale = close_up_width / across
   down = close_up_height / scale
   left = (x - across / 2.0).clamp(0.0, width - across)
   top = (y - down / 2.0).clamp(0.0, height - down)
-  pen.at(-left * scale, -top * scale, scale: scale, () => paint_street(pen, street, 0))
+  pen.at(-left * scale, -top * scale, scale: scale, () => {
+    paint_street(pen, street, 0)
+    if subject is :secret(secret) { paint_secret(pen, street, secret, scale: 0.6) }
+  })
 }
 
 test "every frame fits inside the picture" {

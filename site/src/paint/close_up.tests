@@ -1,31 +1,35 @@
-import test_tabs { BrowserTab, css }
-import ../helpers { go_to, make_change, open_game }
+import json
+import test_tabs { BrowserTab, TestColor, css }
+import ../helpers { go_to, make_change, open_game, open_trail }
+import ../rules/bookmark { Bookmark }
 import ../rules/calendar { Reach, describe }
 import ../rules/helpers as rules {
-  all_changes, plan_of, reachable_timelines, risky_chances, solution,
+  all_changes, deed, hide, plan_of, reachable_timelines, risky_chances, solution,
 }
 import ../rules/history { street_at }
-import ../rules/plan { Plan }
+import ../rules/plan { Gift, Plan }
 import ../rules/prospects { consequences, trouble_at }
+import ../rules/secrets as hidden { trails }
 import ../rules/street { Sight }
 import ../rules/timeline { Refusal, first_today }
-import ./helpers as spots { has_paint_of, spot_of }
+import ./helpers as spots { gift_in, has_paint_of, spot_of }
 
-// Whether a close-up of a sight's feature has that sight in it. Its spot has to be well inside.
-fn shows(tab: BrowserTab, canvas: Str, sight: Sight, street: Street) -> Bool {
-  (x, y, across) = frame_of(sight.feature)
+// The pixel of a close-up that shows a point of the picture, which has to be well inside its frame.
+fn pixel_at(tab: BrowserTab, canvas: Str, frame: (F64, F64, F64), point: (F64, F64)) -> TestColor {
+  (x, y, across) = frame
   down = across * close_up_height / close_up_width
-  spot = spot_of(sight)
-  from_left = (spot.x - (x - across / 2.0).clamp(0.0, width - across)) / across
-  from_top = (spot.y - (y - down / 2.0).clamp(0.0, height - down)) / down
-  expect (sight, 0.03 < from_left < 0.97 and 0.03 < from_top < 0.97) == (sight, true)
+  from_left = (point.0 - (x - across / 2.0).clamp(0.0, width - across)) / across
+  from_top = (point.1 - (y - down / 2.0).clamp(0.0, height - down)) / down
+  expect (point, 0.03 < from_left < 0.97 and 0.03 < from_top < 0.97) == (point, true)
 
   box = tab.bounding_box(css(canvas))
-  has_paint_of(
-    tab.color_at(css(canvas), from_left * box.width, from_top * box.height),
-    sight,
-    street,
-  )
+  tab.color_at(css(canvas), from_left * box.width, from_top * box.height)
+}
+
+// Whether a close-up of a sight's feature has that sight in it.
+fn shows(tab: BrowserTab, canvas: Str, sight: Sight, street: Street) -> Bool {
+  spot = spot_of(sight)
+  has_paint_of(pixel_at(tab, canvas, frame_of(sight.feature), (spot.x, spot.y)), sight, street)
 }
 
 // One refusal for each different way that today could be spoiled, with the changes that came first.
@@ -84,4 +88,61 @@ test "on a phone, each future's close-up shows its trouble until that's put righ
     street = street_at(plan, reach.minutes)
     expect (reach, shows(tab, ".leaf canvas", trouble_at(reach), street)) == (reach, not is_saved)
   }
+}
+
+// Each open trail shows its gift in its place, and then what it became, or else the empty place.
+fn expect_trails_drawn(tab: BrowserTab, plan: Plan) {
+  for trail in trails(plan) {
+    (secret, figure) = (trail.secret, "#standing-{trail.secret.chance.name}")
+    (then, later) = (street_at(plan, secret.hidden_at()), street_at(plan, trail.time))
+    frame = frame_around(:place(secret.nook), then)
+    hiding = pixel_at(tab, "{figure} .hiding canvas", frame, place_of(secret.nook, then))
+    expect (secret, gift_in(hiding)) == (secret, some(secret.gift))
+
+    canvas = "{figure} .finding canvas"
+    if trail.sight is some(sight) {
+      spot = spot_of(sight)
+      pixel = pixel_at(tab, canvas, frame_around(:sight(sight), later), (spot.x, spot.y))
+      expect (sight, has_paint_of(pixel, sight, later)) == (sight, true)
+    } else {
+      place = frame_around(:place(secret.nook), later)
+      pixel = pixel_at(tab, canvas, place, place_of(secret.nook, later))
+      expect (secret, gift_in(pixel)) == (secret, none)
+    }
+  }
+}
+
+test "every gift's trail shows it in its place, and then what it became" with test_tabs {
+  set_time_limit(120s)
+  gift = each(Gift.letter, :savings, :seeds)
+  plan = plan_of(solution().map(change => {
+    if change.act == :do_deed or change.chance == :old_clock {
+      change
+    } else {
+      hide(gift, change.chance)
+    }
+  }))
+
+  tab = open_game(plan)
+  tab.click("Notebook")
+  for trail in trails(plan) { open_trail(tab, trail.secret.chance) }
+  expect tab.count(css(".trail")) == 8
+  expect_trails_drawn(tab, plan)
+}
+
+test "an open trail is painted afresh when another tab changes how it ends" with test_tabs {
+  early = plan_of([hide(:savings, :capsule), hide(:savings, :old_clock)])
+  tab = open_game(early)
+  tab.click("Notebook")
+  for trail in trails(early) { open_trail(tab, trail.secret.chance) }
+  expect_trails_drawn(tab, early)
+
+  // The capsule's place is plain turf again.
+  box = tab.bounding_box(css("#standing-capsule .finding canvas"))
+  turf = tab.color_at(css("#standing-capsule .finding canvas"), box.width / 2.0, box.height / 2.0)
+  expect turf.g > turf.r + 30 and turf.g > turf.b + 30
+
+  late = early.after(deed(:label))
+  tab.store(:local, "bookmark", json.encode(Bookmark { plan: late, highest: :sixty_years }))
+  expect_trails_drawn(tab, late)
 }

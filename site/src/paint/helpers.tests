@@ -98,7 +98,7 @@ pub fn has_paint_of(pixel: TestColor, sight: Sight, street: Street, stop: Stop =
 pub fn gift_in(pixel: TestColor) -> Gift? {
   match (pixel.r << 16) | (pixel.g << 8) | pixel.b {
     0xd9402f => :letter
-    0xffd166 => :savings
+    0xffc61a => :savings
     0x4fc04a => :seeds
     else => none
   }

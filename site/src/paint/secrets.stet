@@ -3,7 +3,7 @@
 import ../rules/plan { Gift, Nook }
 import ../rules/street { Street }
 import ../rules/world { Secret }
-import ./pen { Pen, cream, gold, ink, scarlet }
+import ./pen { Pen, cream, ink, scarlet }
 
 // The middle of a hiding place. The sacks and the book are taken indoors soon after she's been.
 pub fn place_of(nook: Nook, street: Street) -> (F64, F64) {
@@ -51,7 +51,7 @@ fn paint_letter(pen: Pen) {
 fn paint_coins(pen: Pen) {
   for (x, y) in [(-16.0, 10.0), (18.0, 12.0), (0.0, -6.0)] {
     pen.disc(x, y, 22, ink)
-    pen.disc(x, y, 19, gold)
+    pen.disc(x, y, 19, "#ffc61a")
     pen.ring(x, y, 13, 2.5, "#c98a1c")
   }
 }

@@ -1,10 +1,10 @@
 import browser
-import ../paint/close_up { close_up_height, close_up_width, paint_close_up }
+import ../paint/close_up { Subject, close_up_height, close_up_width, paint_close_up }
 import ../paint/pen { Pen }
-import ../rules/street { Feature, Street }
+import ../rules/street { Street }
 
-// A still picture of one feature. It's painted once, when it appears.
-pub view CloseUp(street: Street, feature: Feature) {
+// A still picture of one part of the street. It's painted once, when it appears.
+pub view CloseUp(street: Street, subject: Subject) {
   <canvas
     class="close-up"
     width="{close_up_width}"
@@ -12,7 +12,7 @@ pub view CloseUp(street: Street, feature: Feature) {
     aria-hidden="true"
     on.mount={
       context = element.get_context("2d") else return
-      paint_close_up(Pen { context }, street, feature)
+      paint_close_up(Pen { context }, street, subject)
     }
   ></canvas>
 }

@@ -24,7 +24,9 @@ pub view Future(reach: Reach) {
   </section>
 
   // On a phone the street is too small to show this.
-  <div class="narrow-only"><CloseUp street={play.scene} feature={trouble_at(reach).feature}/></div>
+  <div class="narrow-only">
+    <CloseUp street={play.scene} subject={:feature(trouble_at(reach).feature)}/>
+  </div>
   <h3>"How it came about"</h3>
   <Happenings happenings={@happenings}/>
   if not @is_rescued {

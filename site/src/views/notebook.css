@@ -1,8 +1,8 @@
-.notebook { width: min(38rem, 100vw - 1rem); max-width: none }
+.notebook { width: min(46rem, 100vw - 1rem); max-width: none }
 
 h3, p { margin-bottom: 0 }
 
-.swing { display: grid; grid-template-columns: 3fr 2fr; gap: 0.4rem; margin-top: 0.4rem }
+.swing { display: grid; grid-template-columns: minmax(0, 2fr) minmax(0, 1fr); gap: 0.4rem; margin-top: 0.4rem }
 .swing h3 { margin-top: 0; font-size: 0.68rem }
 .swing p { margin-top: 0; font: 1rem/1.3 var(--font-heading) }
 
@@ -10,4 +10,12 @@ h3, p { margin-bottom: 0 }
 .effect { background: #e3e1e4 }
 .effect.rescued { background: #ffe9a8 }
 
+.standing + .standing { margin-top: 0.4rem; padding-top: 0.4rem; border-top: 1px solid #dcc9a0 }
+
 .surprises { margin: 0.3rem 0 0; padding-left: 1.2rem; font-size: 0.9rem }
+
+/* A trail needs the whole width of a phone. */
+@media (max-width: 36rem) {
+  .notebook { padding-inline: 0.8rem }
+  .swing { grid-template-columns: minmax(0, 1fr); gap: 2px; margin-top: 0.7rem }
+}

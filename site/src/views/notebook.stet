@@ -2,8 +2,11 @@
 import widgets/dialog
 import ../play
 import ../rules/calendar { Reach }
+import ../rules/plan { Change }
 import ../rules/prospects { surprises }
+import ../rules/secrets { trails }
 import ./script { headline }
+import ./trail { Trail }
 import ./words { title_of }
 
 pub view Notebook(on.close) {
@@ -54,11 +57,20 @@ view Swing(reach: Reach) {
     <div class="cause">
       <h3>{title_of(:back(reach))}</h3>
       if @changes.is_empty() { <p class="muted">"Nothing altered"</p> }
-      for change in @changes key change.chance { <p>{change.describe()}</p> }
+      for change in @changes key change.chance { <Standing change={change}/> }
     </div>
     <div class="effect" class.rescued={@is_rescued}>
       <h3>{title_of(:front(reach))}</h3>
       <p>{headline(reach, @is_rescued)}</p>
     </div>
+  </div>
+}
+
+view Standing(change: Change) {
+  live finding = trails(play.plan).first_where(trail => trail.secret.chance == change.chance)
+
+  <div id="standing-{change.chance.name}" class="standing">
+    <p>{change.describe()}</p>
+    if @finding is some(finding) { <Trail finding={finding}/> }
   </div>
 }

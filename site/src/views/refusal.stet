@@ -32,7 +32,7 @@ pub view RefusalDialog(refusal: Refusal) {
 
 view Fact(caption: Str, street: Street, feature: Feature, ...figure) {
   <figure ...>
-    <CloseUp street={street} feature={feature}/>
+    <CloseUp street={street} subject={:feature(feature)}/>
     <figcaption><b>{caption}</b><span>{street.fact(feature)}</span></figcaption>
   </figure>
 }

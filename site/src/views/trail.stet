@@ -1,0 +1,51 @@
+// A standing gift's trail, which opens to where she hid it and what it became.
+import icons { Icon }
+import ../paint/close_up as paint { Subject }
+import ../play
+import ../rules/calendar { describe, today }
+import ../rules/history { street_at }
+import ../rules/world { Finding }
+import ./close_up { CloseUp }
+
+pub view Trail(finding: Finding) {
+  var is_open = false
+  live secret = finding.secret
+  live words = "{@secret.gift.label} {@secret.nook.place}"
+  live became = if finding.sight is some(sight) {
+    Subject.sight(sight)
+  } else {
+    :place(@secret.nook)
+  }
+
+  <button
+    class="link"
+    aria-label="Trail of {@secret.gift.phrase} {@secret.nook.place}, {describe(@secret.hidden_at())}"
+    aria-expanded={@is_open}
+    on.click={@is_open = not @is_open}
+  >
+    <Icon name={if @is_open { icons.chevron_down } else { icons.chevron_right }}/>"Trail"
+  </button>
+  if @is_open {
+    <div class="trail">
+      <Moment class="hiding" time={@secret.hidden_at()} subject={:secret(@secret)}>
+        <span>"{@words}."</span>
+      </Moment>
+      <Moment class="finding" time={finding.time} subject={@became}>
+        <span>{finding.occasion}</span>" "<span class="news">{finding.news}</span>
+      </Moment>
+      <div class="today">
+        if finding.is_hidden_at(today) { "Still hidden today" } else { "No longer hidden today" }
+      </div>
+    </div>
+  }
+}
+
+view Moment(time: Int, subject: Subject, children: view(), ...figure) {
+  live street = street_at(play.plan, time)
+
+  <figure ...>
+    // Another tab can change the trail while it's open, and a close-up is only painted once.
+    <CloseUp key={(play.plan.changes(), subject)} street={@street} subject={subject}/>
+    <figcaption><b>{describe(time)}</b>children()</figcaption>
+  </figure>
+}
