@@ -5,7 +5,7 @@ import ./game { Game }
 import ./helpers { all_changes, all_stops, reachable_timelines, risky_chances, safe_nooks }
 import ./history { street_at, world_at }
 import ./plan { Act, Chance, Change, Gift, Plan }
-import ./prospects { consequences, is_rescued, troubles_in_her_way }
+import ./prospects { Dependents, consequences, dependents_of, is_rescued, troubles_in_her_way }
 import ./secrets { secrets_at, trails }
 import ./street { Feature, Sight }
 import ./swing { Stop }
@@ -212,16 +212,24 @@ fn expect_secrets_by_hand(plan: Plan) {
   }
 }
 
+fn dependents_by_hand(plan: Plan, chance: Chance) -> Dependents {
+  without = Plan { acts: plan.acts.filter((other, _) => other != chance) }
+  if not giveaways(without).is_empty() { return :today_itself(giveaways(without)) }
+  lost = Reach.all.filter(reach => rescues(plan, reach) and not rescues(without, reach))
+  if lost.is_empty() { :nothing } else { :rescues(lost) }
+}
+
 fn expect_verdicts_by_hand(timeline: Timeline) {
   for change in all_changes() {
     var altered = copy timeline
     broken = altered.alter(change)?.broken else []
     expect broken == giveaways(timeline.plan.after(change))
+    expect timeline.broken_by(change) == broken
     expect broken.is_empty() or not consequences(timeline.plan, change).is_empty()
   }
 }
 
-test "every scene and secret is as it should be, for each of the 81,920 sets of changes that can stand" {
+test "every scene, secret and dependent is as it should be, for each of the 81,920 sets of changes that can stand" {
   set_time_limit(120s)
   (risky, safe) = (reachable_timelines(risky_chances()), reachable_timelines(safe_nooks))
   expect risky.size == 80 and safe.size == 1024
@@ -231,6 +239,9 @@ test "every scene and secret is as it should be, for each of the 81,920 sets of 
     for change in filled.plan.changes() { expect timeline.alter(change) is none }
     expect_scenes_by_hand(timeline)
     expect_secrets_by_hand(timeline.plan)
+    for chance, _ in timeline.plan.acts {
+      expect dependents_of(timeline, chance) == dependents_by_hand(timeline.plan, chance)
+    }
   }
 }
 

@@ -1,7 +1,5 @@
 import ./calendar { describe }
 import ./helpers { deed, hide, plan_of, solution }
-import ./plan { Chance }
-import ./timeline { Timeline }
 
 fn rescued(changes: [Change]) -> List<Reach> {
   Reach.all.filter(reach => is_rescued(plan_of(changes), reach))

@@ -48,6 +48,14 @@ pub spec fn breaks(plan: Plan, change: Change, feature: Feature) -> Bool {
   street_at(plan.after(change), today).look(feature) != street_at(plan, today).look(feature)
 }
 
+// The facts of today that would break if she asked for a change now. The page says this in advance,
+// and it's by the same test that `alter` is proved to apply.
+pub fn Timeline.broken_by(self, change: Change) -> List<Feature> {
+  claim every feature: Feature { result.has(feature) == breaks(@plan, change, feature) }
+
+  street_at(@plan.after(change), today).differences(first_today())
+}
+
 // Accepts the change and returns none, or else says why not.
 pub fn Timeline.alter(edit self, change: Change) -> Refusal? {
   // A change is refused if it would break a visible fact of today, and for no other reason.

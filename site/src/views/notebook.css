@@ -12,6 +12,13 @@ h3, p { margin-bottom: 0 }
 
 .standing + .standing { margin-top: 0.4rem; padding-top: 0.4rem; border-top: 1px solid #dcc9a0 }
 
+.note { font-size: 0.85rem; line-height: 1.35 }
+.note ul { margin: 0; padding-left: 1.1rem }
+.note li { margin: 0 }
+.keeps b { color: #2c5585 }
+.needed b { color: #35622f }
+.idle b { font-weight: 400; font-style: italic; color: #6b5334 }
+
 .surprises { margin: 0.3rem 0 0; padding-left: 1.2rem; font-size: 0.9rem }
 
 /* A trail needs the whole width of a phone. */

@@ -3,11 +3,11 @@ import widgets/dialog
 import ../play
 import ../rules/calendar { Reach }
 import ../rules/plan { Change }
-import ../rules/prospects { surprises }
+import ../rules/prospects { dependents_of, surprises }
 import ../rules/secrets { trails }
 import ./script { headline }
 import ./trail { Trail }
-import ./words { title_of }
+import ./words { facts_of, title_of }
 
 pub view Notebook(on.close) {
   live reached = Reach.all.filter(reach => play.game.swing.has_reached(reach))
@@ -68,9 +68,34 @@ view Swing(reach: Reach) {
 
 view Standing(change: Change) {
   live finding = trails(play.plan).first_where(trail => trail.secret.chance == change.chance)
+  live dependents = dependents_of(play.game.timeline, change.chance)
 
   <div id="standing-{change.chance.name}" class="standing">
     <p>{change.describe()}</p>
+    match @dependents {
+      :today_itself(features) => {
+        <Note tone="keeps" title="Keeps today the same" lines={facts_of(features)}/>
+      }
+      :rescues(reaches) => {
+        <Note
+          tone="needed"
+          title="Needed for"
+          lines={reaches.map(reach => Text(headline(reach, true)))}
+        />
+      }
+      :nothing => <Note tone="idle" title="Nothing rests on it yet"/>
+    }
     if @finding is some(finding) { <Trail finding={finding}/> }
+  </div>
+}
+
+view Note(tone: Literal, title: Str, lines: [Text] = []) {
+  <div class="note {tone}">
+    <b>{title}</b>
+    if not lines.is_empty() {
+      <ul>
+        for line in lines { <li>{line}</li> }
+      </ul>
+    }
   </div>
 }

@@ -1,6 +1,6 @@
 import test_tabs { BrowserTab, css, wait }
 import ../helpers { go_to, heading, make_change, open_game, open_page, swing, tamper }
-import ../rules/helpers as rules { hide }
+import ../rules/helpers as rules { hide, plan_of, solution }
 import ../rules/plan { Plan }
 
 with test_tabs
@@ -85,4 +85,35 @@ test "after Start over, in this tab or another, every page reads as it does on a
   tab.store(:local, "bookmark", none)
   tab.reload()
   expect screens == tour(tab)
+}
+
+// What the notebook says under each standing change.
+fn notes(tab: BrowserTab) -> List<Text> {
+  tab.click("Notebook")
+  found = tab.texts(css(".standing .note"))
+  tab.press("escape")
+  found
+}
+
+test "under each change of the whole plan, the notebook says what rests on it" {
+  expect notes(open_game(plan_of(solution()))) == [
+    "Needed for Biscuit is safe Linnet Street is saved",         // The umbrella
+    "Needed for The bakery is open Linnet Street is saved",      // The bottom sack
+    "Needed for The green is in flower Linnet Street is saved",  // The caravan
+    "Needed for The library is saved Linnet Street is saved",    // The book
+    "Needed for The library is saved Linnet Street is saved",    // The clock
+    "Keeps today the same No willow grows by the brook.",        // The van
+    "Keeps today the same A bench stands in the playground.",    // The older savings
+    "Needed for The bank holds Linnet Street is saved",          // The wall
+    "Keeps today the same No banner hangs on the library.",      // The label
+    "Needed for Linnet Street is saved",                         // The capsule
+  ]
+}
+
+test "nothing rests on half of a rescue, until the other half is there" {
+  tab = open_game(Plan {})
+  make_change(tab, hide(:letter, :book))
+  expect notes(tab) == ["Nothing rests on it yet"]
+  make_change(tab, hide(:savings, :clock))
+  expect notes(tab) == ["Needed for The library is saved", "Needed for The library is saved"]
 }
