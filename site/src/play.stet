@@ -89,6 +89,7 @@ pub fn alter(change: Change) {
     }
     :refused(refused) => {
       @refusal = refused
+      save()
       chimes.refuse()
     }
     :out_of_reach => {}

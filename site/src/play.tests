@@ -232,6 +232,19 @@ test "no press in a tab that missed a lower game's save gains more than one heig
   }
 }
 
+fn saved_refusals(tab: BrowserTab) -> List<Change> {
+  json.decode<Bookmark>(tab.stored(:local, "bookmark") else "\{}").kept
+}
+
+test "a refusal is saved at once, and two tabs build on each other's" {
+  first = open_game(Plan {})
+  second = open_page(browser: "tab")
+  make_change(first, deed(:gate))
+  expect saved_refusals(second) == [deed(:gate)] and first.count(css("dialog")) == 1
+  make_change(second, deed(:sign))
+  expect saved_refusals(first) == [deed(:gate), deed(:sign)]
+}
+
 test "a game that's played after a saved one was dropped is kept" {
   tab = open_page()
   tab.store(:local, "bookmark", each("torn", `{"plan":{"acts":[["gate","do_deed"]]}}`))

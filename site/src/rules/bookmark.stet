@@ -1,19 +1,26 @@
 // What's kept between visits.
 import json { Json }
 import ./calendar { Reach }
-import ./game { Game }
-import ./plan { Plan }
+import ./game { Game, is_left_to_try }
+import ./plan { Change, Plan }
 import ./prospects { surprises }
 import ./street { Sight }
 import ./timeline { Timeline, keeps_today }
 
-pub data Bookmark { plan: Plan = Plan {}, highest: Reach? = none, seen: List<Sight> = [] }
+pub data Bookmark {
+  plan: Plan = Plan {},
+  highest: Reach? = none,
+  seen: List<Sight> = [],
+  kept: List<Change> = [],
+}
+
 pub Bookmark is Json
 
 pub fn Bookmark.of(game: Game, seen: [Sight] = []) -> Bookmark {
   claim identical(result.plan, game.timeline.plan) and result.highest == game.swing.highest
+  claim every change: Change { result.kept.has(change) == game.kept.has(change) }
 
-  Bookmark { plan: game.timeline.plan, highest: game.swing.highest, seen }
+  Bookmark { plan: game.timeline.plan, highest: game.swing.highest, seen, kept: game.kept.keys() }
 }
 
 // A bookmark may have been edited, so its changes are put to the same test as any others. If they
@@ -28,10 +35,16 @@ pub fn Bookmark.resume(self) -> Game {
     result.timeline.plan.acts.is_empty() and result.swing.highest is none
   }
 
+  // Her kept refusals come back with them, and one that makes no sense costs her nothing else.
+  claim every change: Change {
+    result.kept.has(change)
+      == (is_sound and @kept.has(change) and is_left_to_try(change, @plan, @highest))
+  }
+
   claim result.swing.stop == :rest
 
   timeline = @timeline() else return Game()
-  Game(timeline: timeline, highest: @highest)
+  Game(timeline: timeline, highest: @highest, kept: @kept)
 }
 
 // Each surprise that she has seen, once. There are none in a street that starts afresh.

@@ -1,4 +1,4 @@
-import ./helpers { deed, plan_of, solution }
+import ./helpers { deed, hide, plan_of, solution, take_back }
 
 test "a game is resumed with its changes and its height, and the swing at rest" {
   bookmark = Bookmark { plan: plan_of(solution()), highest: :sixty_years }
@@ -16,6 +16,33 @@ test "only real surprises are resumed, once each, and none with a game that's dr
   seen: List<Sight> = [:roses, :kite, :flood, :roses]
   expect Bookmark { seen }.surprises_seen() == [Sight.roses, Sight.kite]
   expect Bookmark { plan: plan_of([deed(:gate)]), seen }.surprises_seen().is_empty()
+}
+
+test "only refusals that she could try again are resumed, once each, and the rest of the game is" {
+  (plan, seeds) = (plan_of([deed(:van)]), hide(:seeds, :wall))
+  kept: List<Change> = [
+    seeds,
+    deed(:van),
+    take_back(:van),
+    deed(:wall),
+    deed(:label),
+    seeds,
+    deed(:gate),
+  ]
+  expect Bookmark.of(Bookmark { plan, highest: :thirty_years, kept }.resume())
+    == Bookmark { plan, highest: :thirty_years, kept: [seeds, deed(:gate)] }
+  expect Bookmark { plan: plan_of([deed(:gate)]), highest: :thirty_years, kept }.resume().kept
+    .is_empty()
+}
+
+test "a game that was saved before refusals were kept opens whole" {
+  acts = `[["van","do_deed"],["wall",{"hide":"seeds"}]]`
+  saved = json.decode<Bookmark>(`{"plan":{"acts":` + acts + `},"highest":"thirty_years","seen":[]}`)
+  expect Bookmark.of(saved.resume()) == Bookmark {
+    plan: plan_of([deed(:van), hide(:seeds, :wall)]),
+    highest: :thirty_years,
+    kept: [],
+  }
 }
 
 test "any bookmark reads back as it was saved" (bookmark: Bookmark) {

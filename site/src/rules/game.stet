@@ -1,7 +1,7 @@
 // The swing and the timeline together: what she may alter from where she is, and what she sees.
 import ./calendar { Reach }
 import ./history { street_at, world_at }
-import ./plan { Chance, Change }
+import ./plan { Chance, Change, Plan }
 import ./street { Feature, Street }
 import ./swing { Stop, Swing }
 import ./timeline { Refusal, Timeline, breaks, first_today }
@@ -13,19 +13,42 @@ pub type Game {
   pub readonly timeline: Timeline,
   // Whether this swing's one change has been made.
   pub readonly has_altered: Bool = false,
+  // The refusals that the notebook keeps. Why they were refused isn't kept, since that can change.
+  pub readonly kept: Set<Change> = Set(),
 }
   // No swing begins with its change used up.
   claim if @has_altered { @swing.stop is :back(_) }
 
-pub fn Game.new(take timeline: Timeline = Timeline(), highest: Reach? = none) -> Game {
+  // She can always go back and ask for a kept change again.
+  claim every change in @kept { is_left_to_try(change, @timeline.plan, @swing.highest) }
+
+// Whether it's a gift or deed that suits its thing, doesn't stand, and is at a height she's
+// reached.
+pub fn is_left_to_try(change: Change, plan: Plan, highest: Reach?) -> Bool {
+  act = change.act else return false
+  change.chance.allows(act)
+    and plan.act(change.chance) != act
+    and change.chance.reach.minutes <= (highest?.minutes else 0)
+}
+
+pub fn Game.new(
+  take timeline: Timeline = Timeline(),
+  highest: Reach? = none,
+  kept: [Change] = [],
+) -> Game {
   claim result.swing.stop == :rest and result.swing.highest == highest
   claim identical(result.timeline, old timeline)
+  claim every change: Change {
+    result.kept.has(change)
+      == (kept.has(change) and is_left_to_try(change, result.timeline.plan, highest))
+  }
 
-  Game { swing: Swing(highest: highest), timeline }
+  left = kept.filter(change => is_left_to_try(change, timeline.plan, highest))
+  Game { swing: Swing(highest: highest), timeline, kept: Set.of(left) }
 }
 
 pub fn Game.advance(edit self, goal: Stop) {
-  claim identical(@timeline, old @timeline)
+  claim identical(@timeline, old @timeline) and identical(@kept, old @kept)
 
   // The next change has to wait until she has left the back of this swing.
   claim if old @swing.stop is :back(reach) { @swing.stop == :front(reach) }
@@ -67,7 +90,17 @@ pub fn Game.alter(edit self, change: Change) -> Verdict {
   claim if result is :accepted {
     @swing.stop == :back(change.chance.reach) and not old @has_altered and @has_altered
   } else {
-    identical(self, old self)
+    identical(self, Game { ..old self, kept: @kept })
+  }
+
+  // A refused gift or deed is kept until she makes that change, and nothing else is.
+  claim every other: Change {
+    @kept.has(other)
+      == if other == change and result is not :out_of_reach {
+        result is :refused(_) and change.act is not none
+      } else {
+        (old @kept).has(other)
+      }
   }
 
   // A saved game is dropped whole if one of its changes makes no sense, so no such change gets in.
@@ -96,7 +129,12 @@ pub fn Game.alter(edit self, change: Change) -> Verdict {
   claim @swing == old @swing
 
   if not @can_alter(change) { return :out_of_reach }
-  if @timeline.alter(change) is some(refusal) { return :refused(refusal) }
+  if @timeline.alter(change) is some(refusal) {
+    if change.act is not none { @kept.add(change) }
+    return :refused(refusal)
+  }
+
+  @kept.swap_remove(change)
   @has_altered = true
   :accepted
 }

@@ -46,3 +46,22 @@ test "the street is saved by all ten changes, and by no nine of them" {
   expect game.scene(:front(:sixty_years)).has(:party) == (left_out == 10)
   expect game.scene(:rest) == Game().scene(:rest)
 }
+
+fn ask(edit game: Game, change: Change) -> Verdict {
+  swing_to(edit game, :back(change.chance.reach))
+  game.alter(change)
+}
+
+test "a refusal is kept once, until she makes that change, and a refused taking back isn't" {
+  var game = Game()
+  seeds = hide(:seeds, :wall)
+  for change in [seeds, seeds, deed(:label), deed(:van), hide(:letter, :wall)] {
+    _ = ask(edit game, change)
+  }
+
+  expect game.kept == Set.of([seeds, deed(:label)])
+  expect ask(edit game, seeds) is :accepted
+  expect ask(edit game, take_back(:van)) is :refused(_)
+  expect ask(edit game, take_back(:wall)) is :accepted
+  expect game.kept.keys() == [deed(:label)]
+}
