@@ -53,6 +53,12 @@ pub fn make_change(tab: BrowserTab, change: Change) {
   tamper(tab, pin_of(change.chance).name, button)
 }
 
+// Asks for a change that has to be refused, and shuts the refusal.
+pub fn be_refused(tab: BrowserTab, change: Change) {
+  make_change(tab, change)
+  tab.click("Try something else")
+}
+
 // The notebook has to be open.
 pub fn open_trail(tab: BrowserTab, chance: Chance) {
   tab.click(css("#standing-{chance.name} button"))

@@ -139,6 +139,13 @@ pub fn Game.alter(edit self, change: Change) -> Verdict {
   :accepted
 }
 
+// Whether a change was refused before, and would be again.
+pub fn Game.is_still_blocked(self, change: Change) -> Bool {
+  claim result == (@kept.has(change) and any feature: Feature { breaks(@timeline.plan, change, feature) })
+
+  @kept.has(change) and not @timeline.broken_by(change).is_empty()
+}
+
 // The street as it looks from a stop. It's worked out afresh from all the accepted changes.
 pub fn Game.scene(self, stop: Stop) -> Street {
   // It's the street of that stop's own time, which is as far ahead at the front as it's behind at

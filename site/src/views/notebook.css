@@ -12,11 +12,15 @@ h3, p { margin-bottom: 0 }
 
 .standing + .standing { margin-top: 0.4rem; padding-top: 0.4rem; border-top: 1px solid #dcc9a0 }
 
+h4 { margin: 0.5rem 0 0; font-size: 0.68rem; letter-spacing: 0.08em; text-transform: uppercase; color: #a52a1c }
+.kept { margin-top: 0.25rem; padding: 0.35rem 0.55rem; border: 1px dashed #c4a972; border-radius: 0.4rem; background: var(--paper) }
+
 .note { font-size: 0.85rem; line-height: 1.35 }
 .note ul { margin: 0; padding-left: 1.1rem }
 .note li { margin: 0 }
 .keeps b { color: #2c5585 }
-.needed b { color: #35622f }
+.blocked b { color: #a52a1c }
+.needed b, .free b { color: #35622f }
 .idle b { font-weight: 400; font-style: italic; color: #6b5334 }
 
 .surprises { margin: 0.3rem 0 0; padding-left: 1.2rem; font-size: 0.9rem }

@@ -1,4 +1,4 @@
-// Wren's notebook, which lists every change that stands.
+// Wren's notebook, which lists every change that stands and every refusal that's kept.
 import widgets/dialog
 import ../play
 import ../rules/calendar { Reach }
@@ -51,6 +51,7 @@ pub view Notebook(on.close) {
 
 view Swing(reach: Reach) {
   live changes = play.plan.changes().filter(change => change.chance.reach == reach)
+  live kept = play.game.kept.keys().filter(change => change.chance.reach == reach)
   live is_rescued = play.rescued.has(reach)
 
   <div class="swing">
@@ -58,6 +59,8 @@ view Swing(reach: Reach) {
       <h3>{title_of(:back(reach))}</h3>
       if @changes.is_empty() { <p class="muted">"Nothing altered"</p> }
       for change in @changes key change.chance { <Standing change={change}/> }
+      if not @kept.is_empty() { <h4>"Refused"</h4> }
+      for change in @kept key change { <Kept change={change}/> }
     </div>
     <div class="effect" class.rescued={@is_rescued}>
       <h3>{title_of(:front(reach))}</h3>
@@ -86,6 +89,19 @@ view Standing(change: Change) {
       :nothing => <Note tone="idle" title="Nothing rests on it yet"/>
     }
     if @finding is some(finding) { <Trail finding={finding}/> }
+  </div>
+}
+
+view Kept(change: Change) {
+  live broken = play.game.timeline.broken_by(change)
+
+  <div class="kept">
+    <p>{change.describe()}</p>
+    if @broken.is_empty() {
+      <Note tone="free" title="Would work now"/>
+    } else {
+      <Note tone="blocked" title="Would break" lines={facts_of(@broken)}/>
+    }
   </div>
 }
 

@@ -1,6 +1,6 @@
 import test_tabs { BrowserTab, css, wait }
-import ../helpers { go_to, heading, make_change, open_game, open_page, swing, tamper }
-import ../rules/helpers as rules { hide, plan_of, solution }
+import ../helpers { be_refused, go_to, heading, make_change, open_game, open_page, swing, tamper }
+import ../rules/helpers as rules { deed, hide, plan_of, solution, take_back }
 import ../rules/plan { Plan }
 
 with test_tabs
@@ -68,6 +68,8 @@ test "after Start over, in this tab or another, every page reads as it does on a
   set_time_limit(120s)
   tab = open_game(Plan {})
   make_change(tab, hide(:seeds, :umbrella))
+  be_refused(tab, deed(:gate))
+  tab.click("Secrets")
   for reach in Reach.all {
     go_to(tab, :back(reach))
     tab.click("A hint")
@@ -116,4 +118,30 @@ test "nothing rests on half of a rescue, until the other half is there" {
   expect notes(tab) == ["Nothing rests on it yet"]
   make_change(tab, hide(:savings, :clock))
   expect notes(tab) == ["Needed for The library is saved", "Needed for The library is saved"]
+}
+
+test "each refusal is kept once, under its time, with the fact that it would break" {
+  tab = open_game(Plan {})
+  for change in [deed(:label), hide(:seeds, :wall), hide(:seeds, :wall)] { be_refused(tab, change) }
+  tab.click("Notebook")
+  expect tab.texts(css(".cause", showing: "Refused")).map(text => text.lower_ascii()) == [
+    "thirty years ago nothing altered refused hide seeds inside the new wall "
+      + "would break no willow grows by the brook.",
+    "sixty years ago nothing altered refused relabel the capsule for 100 years "
+      + "would break a bench stands in the playground.",
+  ]
+}
+
+test "a refused swap is kept, and judged by her changes as they now stand" {
+  tab = open_game(plan_of([hide(:savings, :old_clock), deed(:label)]))
+  be_refused(tab, hide(:letter, :old_clock))
+  be_refused(tab, take_back(:old_clock))
+  tab.click("Notebook")
+  expect tab.texts(css(".kept p")) == ["Hide a letter in the library clock"]
+  expect tab.texts(css(".kept li"))
+    == ["No banner hangs on the library.", "A bench stands in the playground."]
+  tab.press("escape")
+  make_change(tab, take_back(:label))
+  tab.click("Notebook")
+  expect tab.texts(css(".kept li")) == ["No banner hangs on the library."]
 }

@@ -14,4 +14,9 @@ li:hover, li.open { border-color: #a03d20 }
 .acts button { flex: 1; gap: 0.3rem; padding-inline: 0.3rem; min-height: 2.5rem; background: #ffe9a8; border-color: #dcb858 }
 .acts button:hover:enabled { background: var(--gold) }
 
+.acts .blocked { position: relative; border: 1px dashed #a52a1c; background: #ece7df }
+
+.stamp { position: absolute; inset: -0.45rem -0.2rem auto auto; display: flex; border-radius: 50%; background: #fffdf7; color: #a52a1c }
+#still-blocked { display: flex; align-items: center; gap: 0.35rem; padding: 0 0.65rem 0.6rem; font-size: 0.85rem; color: #a52a1c }
+
 .link { margin: 0 0.65rem 0.6rem; font-size: 0.85rem }

@@ -1,4 +1,5 @@
 // The leaf for the back of a swing, where one thing can be altered.
+import icons { Icon }
 import ../play
 import ../rules/calendar { Reach }
 import ../rules/plan { Act, Chance, Change, chances_at }
@@ -44,19 +45,27 @@ view Thing(chance: Chance, number: Int) {
 }
 
 view Choices(chance: Chance, current: Act?) {
+  live blocked = chance.acts().filter(act => play.game.is_still_blocked(Change { chance, act }))
+
   <p class="clue">{clue(chance)}</p>
   <div class="acts">
     for act in chance.acts() key act {
       change = Change { chance, act }
       <button
+        class.blocked={@blocked.has(act)}
         aria-label={change.describe()}
+        aria-describedby={if @blocked.has(act) { "still-blocked" } else { none }}
         disabled={act == current}
         on.click={play.alter(change)}
       >
         if act is :hide(gift) { <GiftIcon gift={gift}/>{gift.label} } else { {change.describe()} }
+        if @blocked.has(act) { <span class="stamp"><Icon name={icons.ban}/></span> }
       </button>
     }
   </div>
+  if not @blocked.is_empty() {
+    <p id="still-blocked"><Icon name={icons.ban}/>"Refused before, and still blocked"</p>
+  }
   if current is not none {
     <button class="link" on.click={play.alter(Change { chance, act: none })}>
       "Put it back as it was"

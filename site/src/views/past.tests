@@ -1,8 +1,10 @@
 import test_tabs { TestColor, css }
 import ../helpers {
-  heading, make_change, open_game, open_page, outlook, swing, tamper, wait_for_swing,
+  be_refused, go_to, heading, make_change, open_game, open_page, outlook, swing, tamper,
+  wait_for_swing,
 }
 import ../rules/helpers as rules { deed, hide, plan_of }
+import ../rules/plan { Plan }
 
 with test_tabs
 
@@ -77,4 +79,22 @@ test "on a phone that's on its side, a refusal opens at the first fact that woul
   make_change(tab, hide(:seeds, :old_clock))
   fact = tab.bounding_box(css("span", text: "Roses climb the library's walls."))
   expect fact.y >= 0.0 and fact.y + fact.height <= 390.0
+}
+
+test "a kept choice is marked while it's blocked, and can still be pressed" {
+  tab = open_game(Plan {})
+  seeds = hide(:seeds, :wall)
+  be_refused(tab, seeds)
+  expect tab.texts(css(".acts button")) == ["A letter", "Savings", "Seeds"]
+  expect tab.texts(css(".acts .blocked")) == ["Seeds"]
+  expect tab.attribute(seeds.describe(), "aria-describedby") == "still-blocked"
+  expect tab.texts(css("#still-blocked")) == ["Refused before, and still blocked"]
+  be_refused(tab, seeds)
+  tab.click("The bank of the brook")
+  expect tab.count(css(".blocked, #still-blocked")) == 0
+
+  make_change(tab, deed(:van))
+  go_to(tab, :back(:thirty_years))
+  tab.click("The half-built wall")
+  expect tab.count(css(".acts button")) == 3 and tab.count(css(".blocked, #still-blocked")) == 0
 }

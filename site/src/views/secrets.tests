@@ -1,5 +1,5 @@
 import test_tabs { BrowserTab, TestColor, css, wait }
-import ../helpers { go_to, heading, make_change, open_game, open_page, wait_for_swing }
+import ../helpers { be_refused, go_to, heading, make_change, open_game, open_page, wait_for_swing }
 import ../paint/helpers as spots { gift_in }
 import ../paint/pen { width }
 import ../rules/helpers as rules { all_stops, deed, hide, plan_of, solution }
@@ -70,8 +70,7 @@ test "with Secrets off, today's picture is a new game's, whatever she's changed 
   first_picture = pixels(tab)
   tab.click("Secrets")
   for change in solution() { make_change(tab, change) }
-  make_change(tab, deed(:gate))
-  tab.press("escape")
+  be_refused(tab, deed(:gate))
   go_to(tab, :rest)
   expect glowing(tab).size == 7
   tab.click("Secrets")
