@@ -31,6 +31,12 @@ pub var progress = 1.0
 pub var chosen: Chance? = none
 pub var refusal: Refusal? = none
 
+// The kept refusals that her last change freed, until she moves on from where she landed.
+pub var freed = List<Change>()
+
+// This goes up at each "Try it", so that the leaf can show her the thing that's been picked.
+pub var retries = 0
+
 // How many hints she has asked for about each trouble. They aren't saved.
 pub var hints_given = Map<Reach, Int>()
 
@@ -62,13 +68,30 @@ tested claim @last_scene == street_at(@game.timeline.plan, @came_from.time())
 // She's never left at the back of a swing whose one change has been used, where no button works.
 tested claim not @game.has_altered
 
+// A refusal that's named as freed is still kept, and would still be accepted.
+tested claim @freed.all(change => @game.kept.has(change) and not @game.is_still_blocked(change))
+
 pub fn prefers_stillness() -> Bool { Window.matches_media("(prefers-reduced-motion: reduce)") }
 
 pub fn swing_to(to: Stop) {
   // If the game has been played on elsewhere, she may have picked a height that it hasn't reached.
   if catch_up() and to.reach() is some(reach) and not @game.swing.has_reached(reach) { return }
+  if to != @goal {
+    @chosen = none
+    if not @is_moving { @freed.clear() }
+  }
+
   @goal = to
   fly()
+}
+
+// Swings back to a kept refusal and picks its thing. Making the change is up to her.
+pub fn try_again(change: Change) {
+  back = Stop.back(change.chance.reach)
+  swing_to(back)
+  if @goal != back { return }
+  @chosen = change.chance
+  @retries += 1
 }
 
 pub fn choose(chance: Chance?) { @chosen = chance }
@@ -80,12 +103,14 @@ pub fn give_hint(reach: Reach) { @hints_given.get_or_insert(reach, 0) += 1 }
 // An accepted change sends her forward, to see what came of it.
 pub fn alter(change: Change) {
   if catch_up() or @is_moving { return }
+  earlier = copy @game.timeline
   match @game.alter(change) {
     :accepted => {
       save()
       chimes.accept()
       toasts.show("Accepted. Today looks exactly the same.", kind: :success, duration: 3s)
       swing_to(:front(change.chance.reach))
+      @freed = @game.freed_since(earlier)
     }
     :refused(refused) => {
       @refusal = refused
@@ -127,7 +152,6 @@ fn look_around() {
 }
 
 fn take_off() {
-  @chosen = none
   @came_from = @stop
   @game.advance(@goal)
 
@@ -172,6 +196,7 @@ fn resume() {
   @progress = 1.0
   @chosen = none
   @refusal = none
+  @freed.clear()
   @hints_given.clear()
 
   // A game with no height has been started over, in this tab or another.

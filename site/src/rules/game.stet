@@ -146,6 +146,19 @@ pub fn Game.is_still_blocked(self, change: Change) -> Bool {
   @kept.has(change) and not @timeline.broken_by(change).is_empty()
 }
 
+// The kept refusals that an earlier timeline would have refused, and that would work now.
+pub fn Game.freed_since(self, earlier: Timeline) -> List<Change> {
+  claim every change: Change {
+    result.has(change) == (@kept.has(change)
+      and (any feature: Feature { breaks(earlier.plan, change, feature) })
+      and not (any feature: Feature { breaks(@timeline.plan, change, feature) }))
+  }
+
+  @kept.keys().filter(change => {
+    not earlier.broken_by(change).is_empty() and @timeline.broken_by(change).is_empty()
+  })
+}
+
 // The street as it looks from a stop. It's worked out afresh from all the accepted changes.
 pub fn Game.scene(self, stop: Stop) -> Street {
   // It's the street of that stop's own time, which is as far ahead at the front as it's behind at

@@ -13,3 +13,9 @@
 }
 
 .outlook p { font-family: var(--font-heading); font-size: 1.02rem; line-height: 1.4 }
+
+.freed { padding: 0.6rem 0.9rem; border-radius: 0.6rem; background: #dcecd6 }
+.freed h3 { color: #35622f }
+.freed div { display: flex; align-items: center; justify-content: space-between; gap: 0.6rem; margin-top: 0.3rem }
+.freed p { font: 1.02rem/1.3 var(--font-heading) }
+.freed :global(button) { flex: none }

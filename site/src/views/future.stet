@@ -7,11 +7,21 @@ import ./close_up { CloseUp }
 import ./happenings { Happenings }
 import ./hints { Hints }
 import ./script { headline, rescued_scene, troubled_scene }
+import ./try_it { TryIt }
 
 pub view Future(reach: Reach) {
   live is_rescued = play.rescued.has(reach)
   live happenings = diary(play.plan, reach)
   live troubles_left = if reach == :sixty_years { troubles_in_her_way(play.plan) } else { [] }
+
+  if not play.freed.is_empty() {
+    <section class="freed">
+      <h3>"Refused before, and would work now"</h3>
+      for change in play.freed key change {
+        <div><p>{change.describe()}</p><TryIt change={change}/></div>
+      }
+    </section>
+  }
 
   <section class="outlook" class.rescued={@is_rescued}>
     <h3>

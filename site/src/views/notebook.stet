@@ -7,6 +7,7 @@ import ../rules/prospects { dependents_of, surprises }
 import ../rules/secrets { trails }
 import ./script { headline }
 import ./trail { Trail }
+import ./try_it { TryIt }
 import ./words { facts_of, title_of }
 
 pub view Notebook(on.close) {
@@ -32,7 +33,7 @@ pub view Notebook(on.close) {
     if @reached.is_empty() {
       <p class="prose">"It's blank so far. Pump the swing to fill it."</p>
     }
-    for reach in @reached { <Swing reach={reach}/> }
+    for reach in @reached { <Swing reach={reach} on.leave={on.close()}/> }
     <h3>"Surprises seen: {play.seen.size} of {surprises.size}"</h3>
     if play.seen.is_empty() {
       <p class="muted">"The wrong gift in the right place can still come to something."</p>
@@ -49,7 +50,7 @@ pub view Notebook(on.close) {
   </dialog.Dialog>
 }
 
-view Swing(reach: Reach) {
+view Swing(reach: Reach, on.leave) {
   live changes = play.plan.changes().filter(change => change.chance.reach == reach)
   live kept = play.game.kept.keys().filter(change => change.chance.reach == reach)
   live is_rescued = play.rescued.has(reach)
@@ -60,7 +61,7 @@ view Swing(reach: Reach) {
       if @changes.is_empty() { <p class="muted">"Nothing altered"</p> }
       for change in @changes key change.chance { <Standing change={change}/> }
       if not @kept.is_empty() { <h4>"Refused"</h4> }
-      for change in @kept key change { <Kept change={change}/> }
+      for change in @kept key change { <Kept change={change} on.leave={on.leave()}/> }
     </div>
     <div class="effect" class.rescued={@is_rescued}>
       <h3>{title_of(:front(reach))}</h3>
@@ -92,13 +93,15 @@ view Standing(change: Change) {
   </div>
 }
 
-view Kept(change: Change) {
+view Kept(change: Change, on.leave) {
   live broken = play.game.timeline.broken_by(change)
 
   <div class="kept">
     <p>{change.describe()}</p>
     if @broken.is_empty() {
-      <Note tone="free" title="Would work now"/>
+      <div class="row">
+        <Note tone="free" title="Would work now"/><TryIt change={change} on.leave={on.leave()}/>
+      </div>
     } else {
       <Note tone="blocked" title="Would break" lines={facts_of(@broken)}/>
     }

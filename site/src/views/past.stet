@@ -9,6 +9,16 @@ import ./hints { Hints }
 import ./script { headline, past_scene }
 
 pub view Past(reach: Reach) {
+  // Only "Try it" has a thing picked as she arrives. She may also press it when she's already here.
+  task show_picked_thing {
+    restart on play.retries
+
+    chance = play.chosen else return
+    await next_draw()
+    Window.focus("chance-{chance.name}")
+    Window.scroll_into_view("thing-{chance.name}")
+  }
+
   <p class="prose">{past_scene(reach)}</p>
   <h3>"Alter one thing"</h3>
   <ol class="chances">
@@ -24,7 +34,7 @@ view Thing(chance: Chance, number: Int) {
   live is_open = play.chosen == chance
   live act = play.plan.act(chance)
 
-  <li class.open={@is_open}>
+  <li id="thing-{chance.name}" class.open={@is_open}>
     <button
       id="chance-{chance.name}"
       class="plain thing"

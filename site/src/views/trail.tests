@@ -1,7 +1,5 @@
-import json
 import test_tabs { BrowserTab, css }
 import ../helpers { go_to, is_in_sight, make_change, open_game, open_page, open_trail, phones }
-import ../rules/bookmark { Bookmark }
 import ../rules/helpers as rules { all_stops, deed, hide, plan_of, solution }
 import ../rules/plan { Chance, Plan }
 import ../rules/swing { Stop }

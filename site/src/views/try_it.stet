@@ -1,0 +1,17 @@
+// The way back to a kept refusal that would work now.
+import icons { Icon }
+import ../play
+import ../rules/plan { Change }
+
+pub view TryIt(change: Change, on.leave) {
+  <button
+    class="primary small"
+    aria-label="Try it: {change.describe()}"
+    on.click={
+      play.try_again(change)
+      on.leave()
+    }
+  >
+    <Icon name={icons.arrow_left}/>"Try it"
+  </button>
+}
