@@ -20,12 +20,18 @@ claim never uses Storage.set except [play.save, play.start_over, chimes.toggle]
 view Page() {
   var shows_notebook = false
 
+  // The notebook says what the swing would answer, and that goes by the latest save.
+  fn open_notebook() {
+    _ = play.catch_up()
+    @shows_notebook = true
+  }
+
   <div class="page dark" on.keydown={press_key(event)}>
     <header>
       <h1>"Higher on the Swing"</h1>
       <p class="score">"{play.rescued.size} of {Reach.all.size} put right"</p>
       <SecretsSwitch class="secrets-switch"/>
-      <button class="ghost" on.click={@shows_notebook = true}>
+      <button class="ghost" on.click={open_notebook()}>
         <Icon name={icons.notebook_pen}/>"Notebook"
       </button>
       <button

@@ -172,7 +172,7 @@ pub fn start_over() {
 
 // A tab that was frozen may have missed another's save, and mustn't write over it. If there is one,
 // this resumes it and returns true.
-fn catch_up() -> Bool {
+pub fn catch_up() -> Bool {
   known = copy @bookmark.value
   @bookmark.read_again()
   @bookmark.value != known

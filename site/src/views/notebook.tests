@@ -1,7 +1,10 @@
+import json
 import test_tabs { BrowserTab, css, wait }
 import ../helpers { be_refused, go_to, heading, make_change, open_game, open_page, swing, tamper }
-import ../rules/helpers as rules { deed, hide, plan_of, solution, take_back }
+import ../rules/bookmark { Bookmark }
+import ../rules/helpers as rules { all_changes, deed, hide, plan_of, solution, take_back }
 import ../rules/plan { Plan }
+import ../rules/timeline { Timeline, first_today }
 
 with test_tabs
 
@@ -144,4 +147,31 @@ test "a refused swap is kept, and judged by her changes as they now stand" {
   make_change(tab, take_back(:label))
   tab.click("Notebook")
   expect tab.texts(css(".kept li")) == ["No banner hangs on the library."]
+}
+
+test "the notebook of a tab that has missed a save doesn't promise what the swing would refuse" {
+  tab = open_game(Plan {})
+  be_refused(tab, hide(:seeds, :wall))
+  without_van = tab.stored(:local, "bookmark")
+  make_change(tab, deed(:van))
+  tab.store(:local, "bookmark", without_van, is_heard: false)
+  tab.click("Notebook")
+  expect tab.texts(css(".kept .note")) == ["Would break No willow grows by the brook."]
+}
+
+test "with every gift and deed kept or standing, each note is the swing's own answer" {
+  set_time_limit(120s)
+  plan = plan_of(solution()[..each(0, 6, 10)])
+  kept = all_changes().filter(it => it.act is not none and it.act != plan.act(it.chance))
+  tab = open_game(Plan {})
+  tab.resize(390, 760)
+  tab.store(:local, "bookmark", json.encode(Bookmark { plan, highest: :sixty_years, kept }))
+  tab.click("Notebook")
+  expect kept.size + plan.acts.size == 46 and not tab.overflows_horizontally(css("dialog"))
+  expect tab.texts(css(".kept")) == kept.map(change => {
+    var timeline = Timeline.of(plan) else panic("the plan shows today")
+    refusal = timeline.alter(change) else return "{change.describe()} Would work now Try it"
+    facts = refusal.broken.map(feature => Text(first_today().fact(feature)))
+    "{change.describe()} Would break {facts.join(" ")}"
+  })
 }
