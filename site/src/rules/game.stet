@@ -141,22 +141,20 @@ pub fn Game.alter(edit self, change: Change) -> Verdict {
 
 // Whether a change was refused before, and would be again.
 pub fn Game.is_still_blocked(self, change: Change) -> Bool {
-  claim result == (@kept.has(change) and any feature: Feature { breaks(@timeline.plan, change, feature) })
+  claim result
+    == (@kept.has(change) and any feature: Feature { breaks(@timeline.plan, change, feature) })
 
-  @kept.has(change) and not @timeline.broken_by(change).is_empty()
+  @kept.has(change) and @timeline.would_refuse(change)
 }
 
 // The kept refusals that an earlier timeline would have refused, and that would work now.
 pub fn Game.freed_since(self, earlier: Timeline) -> List<Change> {
   claim every change: Change {
-    result.has(change) == (@kept.has(change)
-      and (any feature: Feature { breaks(earlier.plan, change, feature) })
-      and not (any feature: Feature { breaks(@timeline.plan, change, feature) }))
+    result.has(change)
+      == (@kept.has(change) and earlier.would_refuse(change) and not @timeline.would_refuse(change))
   }
 
-  @kept.keys().filter(change => {
-    not earlier.broken_by(change).is_empty() and @timeline.broken_by(change).is_empty()
-  })
+  @kept.keys().filter(change => earlier.would_refuse(change) and not @timeline.would_refuse(change))
 }
 
 // The street as it looks from a stop. It's worked out afresh from all the accepted changes.

@@ -56,6 +56,12 @@ pub fn Timeline.broken_by(self, change: Change) -> List<Feature> {
   street_at(@plan.after(change), today).differences(first_today())
 }
 
+pub fn Timeline.would_refuse(self, change: Change) -> Bool {
+  claim result == any feature: Feature { breaks(@plan, change, feature) }
+
+  not @broken_by(change).is_empty()
+}
+
 // Accepts the change and returns none, or else says why not.
 pub fn Timeline.alter(edit self, change: Change) -> Refusal? {
   // A change is refused if it would break a visible fact of today, and for no other reason.
