@@ -175,3 +175,14 @@ test "with every gift and deed kept or standing, each note is the swing's own an
     "{change.describe()} Would break {facts.join(" ")}"
   })
 }
+
+test "a surprise needs a stop, with less motion too" {
+  tab = open_game(plan_of([deed(:paint)]))
+  tab.set_reduced_motion(each(false, true))
+  for (mark, count) in [("Thirty years from now", 0), ("Thirty years ago", 1)] {
+    swing(tab, mark)
+    tab.click("Notebook")
+    expect tab.is_visible("Surprises seen: {count} of 10")
+    tab.press("escape")
+  }
+}
