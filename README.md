@@ -9,6 +9,7 @@ come to light only later.
 **Pump higher** to see the next trouble, **Swing back**, and pick a numbered thing to alter. The
 arrow keys work the swing too, and the ruler goes to any time that she has reached. There are six
 troubles to put right, three hints for each, and ten surprises for those who hide the wrong thing.
+**Secrets** shows where her gifts lie, and the **Notebook** shows how her plan fits together.
 
 It's written in Stet, whose pages are experimental. It has been tried only in Chromium.
 
@@ -63,7 +64,7 @@ These are proved, for calls that return. All but the last are in `site/src/rules
   the proof is that nothing gets past the check.
 - **A refusal is honest.** A change that she can reach is refused just when it would break a visible
   fact of today. The refusal names all the facts that would break and no others, holds today as it
-  would have been, and leaves the game as it was.
+  would have been, and leaves her changes and the swing as they were.
 - **Each scene is recomputed from all the accepted changes.** A stop's scene is what a replay of
   history to that stop's own time returns. The replay plays every event up to then, once and in
   order. It makes every standing change up to then, and no other, each at the time that she swung
@@ -76,21 +77,37 @@ These are proved, for calls that return. All but the last are in `site/src/rules
   and there's no other way into the future. A higher swing goes further, and a swing marks no
   height as reached but its own.
 - **A saved game resumes whole or not at all.** Once it has been read, it gives back all of her
-  changes and her height, unless a change makes no sense or would show today.
+  changes and her height, unless a change makes no sense or would show today. Her kept refusals
+  come back with them, apart from any that she couldn't ask for again.
+- **What's foretold is what the swing would answer.** The facts that a change is said to break are
+  just those that its refusal would name. A standing change keeps today the same just when taking it
+  back would be refused, and is otherwise needed for just the troubles that would return. A choice
+  is still blocked just when it's kept and would be refused. It's freed just when it's kept, would
+  have been refused before, and wouldn't be now.
+- **A refused gift or deed is kept** once, until she makes that change. Nothing else is kept, and
+  swinging loses none.
+- **Secrets and the trails agree.** A gift is counted as hidden from the time that she hid it until
+  just before its trail says that it's found. That each gift has the right trail is only tested.
 - **Start over waits for her yes.** This rests on Stet's experimental model of a page.
 
 The proofs stop short of what each event and change does to the street, and of all that the page
 shows. So these are only tested:
 
 - **That the history is right.** `rules/model.tests` has a second account of the puzzle, with no
-  history in it. The two agree on all 13 scenes for each of the 81,920 sets of changes that can
-  stand. They agree on the verdict for every change, after each of the 80 ways to take the chances
-  that today could show, and after random play with the rest.
+  history in it. For each of the 81,920 sets of changes that can stand, the two agree on all 13
+  scenes, the gifts that lie hidden in each, what each gift becomes, what rests on each change, and
+  the troubles that are left when Wren is ready. They agree on the verdict for every change, after
+  each of the 80 ways to take the chances that today could show, and after random play with the rest.
 - **That the picture is of the right street.** Five games that have all 61 sights are swung to every
   stop, and one pixel of each sight says whether it's drawn. Every page test also checks that the
   views are given each stop's own scene. The rest of each drawing has only been looked at.
 - **That a refusal shows its fact.** For each of the 18 ways to spoil today, the fact's pixel is
   inside the frame, and in one close-up but not the other.
+- **That Secrets and the trails are drawn.** In the winning game, one pixel of each hiding place
+  agrees with the list at all 13 stops, and is a new game's today with Secrets off. Every gift that
+  can stand is in its first close-up, and what it became is in its second.
+- **That the page says what the rules foretell.** The notebook is read back in three games with every
+  gift and deed kept or standing. So are the marks, what's freed and for how long, and Try it.
 - **That the hints work.** Each answer is followed from its words alone, and the lengths of time in
   the clues and hints are held to the history. The rest of their words have only been read.
 - That the two ends are drawn as mirror images, that each pin stands near its thing, and that each
@@ -99,21 +116,27 @@ shows. So these are only tested:
   in reverse order.
 - That a tab doesn't erase a save that it hasn't heard of, and that a failed save is made good.
 - That Start over leaves nothing of the last game, and that each dialog opens at its heading.
-- The controls, writing and reading a saved game, its surprises, and the fit on a phone.
-  No test listens to the sound.
+- That with less motion no frame shows a stop on the way.
+- The controls, writing and reading a saved game, its surprises, and the fit and the keyboard at 390
+  by 760 and 844 by 390. No test listens to the sound.
 
-If you move or recolor a sight, or change a wash over the picture, update `paint/helpers.tests`.
+If you move or recolor a sight or a gift, or change a wash over the picture, update
+`paint/helpers.tests`. If you move a hiding place, update `views/secrets.tests`.
 
 ## Other things that you'd notice
 
 - A hiding place holds one gift from each time. Her pockets never run out.
 - A height that's new to her takes a pump of its own, but no trouble has to be mended first. Pumps
   in mid-air add up, and a swing is always finished before the next begins.
-- Her changes, her height and the surprises that she has seen are kept in the browser. After a
-  reload, or when another tab plays on, the swing is at rest and the hints are hidden again. A saved
-  game that can't be read, or that would show today, starts afresh. The Notebook has **Start over**.
-- A tab that has missed another's save takes it up at her next move or stop. It drops a change that
-  she asks for then, or a move to a height that the other hasn't reached.
+- Her changes, her height, her kept refusals and the surprises that she has seen are saved in the
+  browser. After a reload, or when another tab plays on or has a new refusal to keep, the swing is at
+  rest and the hints are hidden again. A saved game that can't be read, or that would show today,
+  starts afresh. The Notebook has **Start over**.
+- A tab that has missed another's save takes it up at her next move or stop, or when the notebook is
+  opened. It drops a change that she asks for then, or a move to a height that the other hasn't
+  reached.
+- The bottom sack and the library book are soon taken indoors, so their gifts then glow through the
+  bakery's window and the cottage's attic.
 - If a save fails, a notice says so, and it's tried again at each swing. If another tab saves
   meanwhile, that tab's game is the one that's kept, and this one plays on unsaved until a reload.
 - If the device asks for less motion, only the stop that she's going to is painted, and the weather
@@ -125,7 +148,7 @@ If you move or recolor a sight, or change a wash over the picture, update `paint
 
 | In `site/src` | |
 |-|-|
-| `rules/` | The swing, the street, its history and the test of a change. It has no vars or views |
+| `rules/` | The swing, the street, its history, her secrets and the test of a change. It has no vars or views |
 | `paint/` | The canvas, which is drawn from shapes alone |
 | `views/` | The leaf, the controls, the dialogs and the story's words |
 | `play.stet` | The page's state, and the swing's flight |
@@ -133,3 +156,4 @@ If you move or recolor a sight, or change a wash over the picture, update `paint
 It uses Stet's look, icons, dialog, toasts and shortcuts. It leaves out extra/undo, since undoing a
 change has to pass the rule about today. It leaves out extra/data_table, since the notebook is a few
 cards with nothing to sort or filter, and extra/zoomable, since the page paints its own close-ups.
+It leaves out extra/tree_view, since a trail opens to two pictures and not to rows to pick from.
