@@ -31,7 +31,8 @@ It's written in Stet, whose pages are experimental. It has been tried only in Ch
 - **A surprise needs a stop.** It doesn't count if she only swings past it.
 - **The bench takes the library's whole fund** ten years ago, so savings that are found before then
   never help with the roof.
-- **A killed browser may lose its last minute** of play, since the game is in ordinary local storage.
+- **A killed browser may lose its last minute** of play, since the game is in ordinary local
+  storage.
 
 ## Following her secrets
 
@@ -97,7 +98,8 @@ shows. So these are only tested:
   history in it. For each of the 81,920 sets of changes that can stand, the two agree on all 13
   scenes, the gifts that lie hidden in each, what each gift becomes, what rests on each change, and
   the troubles that are left when Wren is ready. They agree on the verdict for every change, after
-  each of the 80 ways to take the chances that today could show, and after random play with the rest.
+  each of the 80 ways to take the chances that today could show, and after random play with the
+  rest.
 - **That the picture is of the right street.** Five games that have all 61 sights are swung to every
   stop, and one pixel of each sight says whether it's drawn. Every page test also checks that the
   views are given each stop's own scene. The rest of each drawing has only been looked at.
@@ -106,8 +108,8 @@ shows. So these are only tested:
 - **That Secrets and the trails are drawn.** In the winning game, one pixel of each hiding place
   agrees with the list at all 13 stops, and is a new game's today with Secrets off. Every gift that
   can stand is in its first close-up, and what it became is in its second.
-- **That the page says what the rules foretell.** The notebook is read back in three games with every
-  gift and deed kept or standing. So are the marks, what's freed and for how long, and Try it.
+- **That the page says what the rules foretell.** The notebook is read back in three games with
+  every gift and deed kept or standing. So are the marks, what's freed and for how long, and Try it.
 - **That the hints work.** Each answer is followed from its words alone, and the lengths of time in
   the clues and hints are held to the history. The rest of their words have only been read.
 - That the two ends are drawn as mirror images, that each pin stands near its thing, and that each
@@ -129,8 +131,8 @@ If you move or recolor a sight or a gift, or change a wash over the picture, upd
 - A height that's new to her takes a pump of its own, but no trouble has to be mended first. Pumps
   in mid-air add up, and a swing is always finished before the next begins.
 - Her changes, her height, her kept refusals and the surprises that she has seen are saved in the
-  browser. After a reload, or when another tab plays on or has a new refusal to keep, the swing is at
-  rest and the hints are hidden again. A saved game that can't be read, or that would show today,
+  browser. After a reload, or when another tab plays on or has a new refusal to keep, the swing is
+  at rest and the hints are hidden again. A saved game that can't be read, or that would show today,
   starts afresh. The Notebook has **Start over**.
 - A tab that has missed another's save takes it up at her next move or stop, or when the notebook is
   opened. It drops a change that she asks for then, or a move to a height that the other hasn't

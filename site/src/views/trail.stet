@@ -10,7 +10,7 @@ import ./close_up { CloseUp }
 pub view Trail(finding: Finding) {
   var is_open = false
   live secret = finding.secret
-  live words = "{@secret.gift.label} {@secret.nook.place}"
+  live when_hidden = describe(@secret.hidden_at())
   live became = if finding.sight is some(sight) {
     Subject.sight(sight)
   } else {
@@ -19,7 +19,7 @@ pub view Trail(finding: Finding) {
 
   <button
     class="link"
-    aria-label="Trail of {@secret.gift.phrase} {@secret.nook.place}, {describe(@secret.hidden_at())}"
+    aria-label="Trail of {@secret.gift.phrase} {@secret.nook.place}, {@when_hidden}"
     aria-expanded={@is_open}
     on.click={@is_open = not @is_open}
   >
@@ -28,7 +28,7 @@ pub view Trail(finding: Finding) {
   if @is_open {
     <div class="trail">
       <Moment class="hiding" time={@secret.hidden_at()} subject={:secret(@secret)}>
-        <span>"{@words}."</span>
+        <span>"{@secret.gift.label} {@secret.nook.place}."</span>
       </Moment>
       <Moment class="finding" time={finding.time} subject={@became}>
         <span>{finding.occasion}</span>" "<span class="news">{finding.news}</span>
