@@ -41,7 +41,7 @@ It's written in Stet, whose pages are experimental. It has been tried only in Ch
   it changes no verdict and no refusal's close-up. It's off at each load, and after Start over in
   any tab. With it off, today's picture is the same whatever she has changed or been refused.
 - **A trail,** in the notebook, shows a standing gift when she hid it and when it's found, with all
-  her changes as they now stand.
+  her changes as they now stand. It scrolls into view as it opens.
 - **What rests on a change** is what taking back that change alone would do. It "Keeps today the
   same" if that would be refused, is "Needed for" any troubles that would return, and otherwise
   "Nothing rests on it yet".
@@ -53,8 +53,23 @@ It's written in Stet, whose pages are experimental. It has been tried only in Ch
   moves on. If she pumps in mid-air, that's the higher future. **Try it** swings her back with the
   thing picked, and she makes the change herself.
 - Whatever the page says of trying or taking back a change is what the swing would answer then.
-- When Wren is ready for the motorway but too much is lost, the last future names the troubles that
-  are left.
+- When Wren is ready for the motorway but too much is lost, both ends of the sixty-year swing name
+  the troubles that are left, in place of the hints.
+
+## Crossing a change out
+
+- **Cross it out,** beside each standing change in the notebook, takes that change back in one
+  press. The notebook closes, and she ends at the future that matches the change's time.
+- **It's an ordinary swing's one change,** wherever she is, even in mid-air. The picture cuts to the
+  back of that swing, the change is taken back and saved there, and she swings forward. No stop that
+  the cut skips is shown, so none counts for a surprise.
+- **A change that "Keeps today the same" is refused,** since today never changes. The refusal opens
+  over the notebook and shows the fact that would break. She stays where she was, and nothing is
+  kept.
+- It alters no other change. It loses no kept refusal, no height that she has reached and no
+  surprise that she has seen.
+- A crossed-out gift leaves Secrets, and its trail goes. A crossed-out change isn't kept as a
+  refusal, and can be made again.
 
 ## The rules that it keeps
 
