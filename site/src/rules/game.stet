@@ -139,6 +139,51 @@ pub fn Game.alter(edit self, change: Change) -> Verdict {
   :accepted
 }
 
+// Takes a standing change back from wherever she is, as the one change of a new swing to its time.
+// If that isn't accepted, the swing isn't made.
+pub fn Game.cross_out(edit self, chance: Chance) -> Verdict {
+  spec before = old @timeline.plan
+  spec undo = Change { chance, act: none }
+
+  // Any standing change at a height that she has reached gets a verdict, wherever she is.
+  claim (result is :out_of_reach)
+    == (before.act(chance) is none or not (old @swing).has_reached(chance.reach))
+
+  // It's refused just when today would show it, and for the very facts that would break.
+  claim result is :out_of_reach or every feature: Feature {
+    (result is :refused(refusal) and refusal.broken.has(feature)) == breaks(before, undo, feature)
+  }
+
+  claim if result is :refused(refusal) {
+    not refusal.broken.is_empty()
+      and refusal.change == undo
+      and refusal.would_be == street_at(before.after(undo), 0)
+  }
+
+  // It goes at the back of a swing to its own time, and uses that swing up.
+  claim if result is :accepted {
+    @timeline.plan.act(chance) is none and @swing.stop == :back(chance.reach) and @has_altered
+  } else {
+    identical(self, old self)
+  }
+
+  // It costs her no other change, no kept refusal and no height, and gains her none either.
+  claim every other: Chance {
+    other == chance or @timeline.plan.act(other) == before.act(other)
+  }
+
+  claim every change: Change { @kept.has(change) == (old @kept).has(change) }
+  claim @swing.highest == old @swing.highest
+
+  if not @swing.has_reached(chance.reach) { return :out_of_reach }
+  var game = copy self
+  if game.swing.stop is :back(reach) { game.advance(:front(reach)) }
+  game.advance(:back(chance.reach))
+  verdict = game.alter(Change { chance, act: none })
+  if verdict is :accepted { self = game }
+  verdict
+}
+
 // Whether a change was refused before, and would be again.
 pub fn Game.is_still_blocked(self, change: Change) -> Bool {
   claim result

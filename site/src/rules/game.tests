@@ -1,4 +1,4 @@
-import ./helpers { deed, hide, solution, take_back }
+import ./helpers { all_stops, deed, hide, plan_of, solution, take_back }
 
 fn swing_to(edit game: Game, goal: Stop) {
   game.advance(goal)
@@ -64,4 +64,31 @@ test "a refusal is kept once, until she makes that change, and a refused taking 
   expect ask(edit game, take_back(:van)) is :refused(_)
   expect ask(edit game, take_back(:wall)) is :accepted
   expect game.kept.keys() == [deed(:label)]
+}
+
+test "from any stop, each change of the whole plan is crossed out alone, unless today rests on it" {
+  stop = all_stops()[each(0..13)]
+  timeline = Timeline.of(plan_of(solution())) else panic("the plan shows today")
+  var start = Game(timeline: timeline, highest: :sixty_years, kept: [deed(:gate)])
+  swing_to(edit start, stop)
+  for change in solution() {
+    var game = copy start
+    verdict = game.cross_out(change.chance)
+    if change.chance is :van | :old_clock | :label {
+      expect verdict is :refused(_) and game == start
+    } else {
+      expect verdict is :accepted and game.swing.stop == :back(change.chance.reach)
+      expect game.timeline.plan.changes() == timeline.plan.changes().filter(it => it != change)
+      expect game.kept.keys() == [deed(:gate)] and game.swing.highest == Reach.sixty_years
+      expect game.alter(change) is :out_of_reach and ask(edit game, change) is :accepted
+    }
+  }
+}
+
+test "crossing out gains no height, and needs a change that stands" {
+  plan = plan_of([hide(:letter, :umbrella), hide(:savings, :bottom_sack)])
+  var game = Game(timeline: Timeline.of(plan) else panic("the plan shows today"), highest: :hour)
+  expect game.cross_out(:bottom_sack) is :out_of_reach and game.cross_out(:gate) is :out_of_reach
+  expect game.swing.stop == :rest
+  expect game.cross_out(:umbrella) is :accepted and game.swing.highest == Reach.hour
 }
