@@ -59,9 +59,23 @@ pub fn be_refused(tab: BrowserTab, change: Change) {
   tab.click("Try something else")
 }
 
+// Opens the notebook, reads some of it, and shuts it again.
+pub fn in_notebook(tab: BrowserTab, selector: Str) -> List<Text> {
+  tab.click("Notebook")
+  found = tab.texts(css(selector))
+  tab.press("escape")
+  found
+}
+
+// Opens the notebook, presses a change's "Cross it out", and waits for any swing that follows.
+pub fn cross_out(tab: BrowserTab, chance: Chance) {
+  tab.click("Notebook")
+  swing(tab, css("#standing-{chance.name} button", text: "Cross it out"))
+}
+
 // The notebook has to be open.
 pub fn open_trail(tab: BrowserTab, chance: Chance) {
-  tab.click(css("#standing-{chance.name} button"))
+  tab.click(css("#standing-{chance.name} [aria-expanded]"))
 }
 
 pub fn outlook(tab: BrowserTab) -> Text { tab.texts(css(".outlook h3")).join("|") }

@@ -4,12 +4,13 @@ import widgets/toasts
 import ./chimes
 import ./rules/bookmark { Bookmark }
 import ./rules/calendar { Reach }
+import ./rules/game { Verdict }
 import ./rules/history { street_at }
 import ./rules/plan { Chance, Change }
 import ./rules/prospects { is_rescued, surprises }
 import ./rules/secrets { secrets_at }
 import ./rules/swing { Stop }
-import ./rules/timeline { Refusal, first_today }
+import ./rules/timeline { Refusal, Timeline, first_today }
 
 const flight_milliseconds = 1500.0
 
@@ -100,16 +101,32 @@ pub fn show_secrets(is_on: Bool) { @shows_secrets = is_on }
 
 pub fn give_hint(reach: Reach) { @hints_given.get_or_insert(reach, 0) += 1 }
 
-// An accepted change sends her forward, to see what came of it.
 pub fn alter(change: Change) {
   if catch_up() or @is_moving { return }
   earlier = copy @game.timeline
-  match @game.alter(change) {
+  answer(@game.alter(change), change.chance.reach, earlier)
+}
+
+// Returns whether the change has gone.
+pub fn cross_out(chance: Chance) -> Bool {
+  if catch_up() { return false }
+  earlier = copy @game.timeline
+  verdict = @game.cross_out(chance)
+
+  // She's at the back of a new swing, so any flight that she was on is over.
+  if verdict is :accepted { fly.stop() }
+  answer(verdict, chance.reach, earlier)
+  verdict is :accepted
+}
+
+// An accepted change sends her forward, to see what came of it.
+fn answer(verdict: Verdict, reach: Reach, earlier: Timeline) {
+  match verdict {
     :accepted => {
       save()
       chimes.accept()
       toasts.show("Accepted. Today looks exactly the same.", kind: :success, duration: 3s)
-      swing_to(:front(change.chance.reach))
+      swing_to(:front(reach))
       @freed = @game.freed_since(earlier)
     }
     :refused(refused) => {

@@ -10,6 +10,9 @@ h3, p { margin-bottom: 0 }
 .effect { background: #e3e1e4 }
 .effect.rescued { background: #ffe9a8 }
 
+.standing { display: grid; grid-template-columns: minmax(0, 1fr) auto; column-gap: 0.5rem }
+.standing > p, .standing > :global(.trail) { grid-column: 1 / -1 }
+.standing > :global(.cross-out) { grid-area: 2 / 2 / span 2; align-self: end; margin-block: 0.2rem }
 .standing + .standing { margin-top: 0.4rem; padding-top: 0.4rem; border-top: 1px solid #dcc9a0 }
 
 h4 { margin: 0.5rem 0 0; font-size: 0.68rem; letter-spacing: 0.08em; text-transform: uppercase; color: #a52a1c }

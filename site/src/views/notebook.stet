@@ -5,6 +5,7 @@ import ../rules/calendar { Reach }
 import ../rules/plan { Change }
 import ../rules/prospects { dependents_of, surprises }
 import ../rules/secrets { trails }
+import ./cross_out { CrossOut }
 import ./script { headline }
 import ./trail { Trail }
 import ./try_it { TryIt }
@@ -59,7 +60,9 @@ view Swing(reach: Reach, on.leave) {
     <div class="cause">
       <h3>{title_of(:back(reach))}</h3>
       if @changes.is_empty() { <p class="muted">"Nothing altered"</p> }
-      for change in @changes key change.chance { <Standing change={change}/> }
+      for change in @changes key change.chance {
+        <Standing change={change} on.leave={on.leave()}/>
+      }
       if not @kept.is_empty() { <h4>"Refused"</h4> }
       for change in @kept key change { <Kept change={change} on.leave={on.leave()}/> }
     </div>
@@ -70,7 +73,7 @@ view Swing(reach: Reach, on.leave) {
   </div>
 }
 
-view Standing(change: Change) {
+view Standing(change: Change, on.leave) {
   live finding = trails(play.plan).first_where(trail => trail.secret.chance == change.chance)
   live dependents = dependents_of(play.game.timeline, change.chance)
 
@@ -90,6 +93,7 @@ view Standing(change: Change) {
       :nothing => <Note tone="idle" title="Nothing rests on it yet"/>
     }
     if @finding is some(finding) { <Trail finding={finding}/> }
+    <CrossOut change={change} on.leave={on.leave()}/>
   </div>
 }
 

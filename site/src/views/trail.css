@@ -1,4 +1,4 @@
-.link { display: flex; gap: 0.2rem; min-height: 1.75rem; font-size: 0.85rem }
+.link { display: flex; justify-self: start; gap: 0.2rem; min-height: 1.75rem; font-size: 0.85rem }
 
 .trail { display: grid; grid-template-columns: 1fr 1fr; gap: 0.3rem 0.6rem; margin-bottom: 0.3rem }
 

@@ -45,7 +45,7 @@ test "a trail follows her changes as they now stand, and Secrets agrees with it"
     "She finds her own savings, and buys the playground a slide.",
     "Still hidden today",
   ]
-  expect tab.count(css("#standing-label button")) == 0
+  expect tab.count(css("#standing-label [aria-expanded]")) == 0
   tab.press("escape")
   expect stops_showing(tab, "Savings in the time capsule") == all_stops()[..12]
 }

@@ -1,8 +1,8 @@
 import json
 import test_tabs { BrowserTab, css, wait }
 import ../helpers {
-  be_refused, go_to, heading, is_in_sight, make_change, open_game, open_page, phones, swing,
-  wait_for_swing,
+  be_refused, go_to, heading, in_notebook, is_in_sight, make_change, open_game, open_page, phones,
+  swing, wait_for_swing,
 }
 import ../rules/bookmark { Bookmark }
 import ../rules/helpers as rules { deed, hide, plan_of, take_back }
@@ -15,13 +15,6 @@ const try_seeds = "Try it: Hide seeds inside the new wall"
 const kept_label = "Relabel the capsule for 100 years Would break A bench stands in the playground."
 
 fn freed(tab: BrowserTab) -> List<Text> { tab.texts(css(".freed p")) }
-
-fn in_notebook(tab: BrowserTab, selector: Str) -> List<Text> {
-  tab.click("Notebook")
-  found = tab.texts(css(selector))
-  tab.press("escape")
-  found
-}
 
 // She has been refused the wall's seeds, and has just wedged the van.
 fn open_freed_game() -> BrowserTab {
@@ -118,6 +111,8 @@ test "on a phone, the notebook's Try it works by keyboard from anywhere, and sho
   for mark in ["Today", "Thirty years ago", "Sixty years ago"] {
     swing(tab, mark)
     tab.press_in("Notebook", "enter")
+    tab.press("tab")
+    expect tab.is_focused("Cross it out: Wedge the milk van's wheel, ten years ago")
     tab.press("tab")
     expect tab.is_focused(try_seeds) and not tab.overflows_horizontally(css("dialog"))
     tab.press("enter")
