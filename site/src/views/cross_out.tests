@@ -1,10 +1,12 @@
-import test_tabs { BrowserTab, css }
+import json
+import test_tabs { BrowserTab, css, wait }
 import ../helpers {
   be_refused, cross_out, go_to, heading, in_notebook, is_in_sight, make_change, open_game,
-  open_page, outlook, phones, wait_for_swing,
+  open_page, outlook, phones, swing, wait_for_swing,
 }
+import ../rules/bookmark { Bookmark }
 import ../rules/helpers as rules { deed, hide, plan_of, solution }
-import ../rules/plan { Plan }
+import ../rules/plan { Chance, Plan }
 
 with test_tabs
 
@@ -58,10 +60,12 @@ test "crossing out a deed blocks the refusal that it had freed, which is still k
   tab = open_game(Plan {})
   be_refused(tab, hide(:seeds, :wall))
   make_change(tab, deed(:van))
-  go_to(tab, :back(:ten_years))
+  expect tab.count(css(".freed")) == 1
+  if each(true, false) { go_to(tab, :back(:ten_years)) }
   expect in_notebook(tab, ".kept") == ["Hide seeds inside the new wall Would work now Try it"]
   cross_out(tab, :van)
   expect heading(tab) == "Ten years from now" and standing(tab).is_empty()
+  expect tab.count(css(".freed")) == 0
   expect in_notebook(tab, ".kept")
     == ["Hide seeds inside the new wall Would break No willow grows by the brook."]
 }
@@ -123,4 +127,92 @@ test "each standing change has a button with a name of its own" {
 
   expect Set.of(names).size == 10 and tab.count(css(".cross-out")) == 10
   expect names[7] == "Cross it out: Hide savings in the library clock, thirty years ago"
+}
+
+test "a change that keeps today the same is refused, and she and her notebook stay as they were" {
+  set_time_limit(120s)
+  tab = open_game(plan_of(solution()))
+  mark = each("Today", "Ten years ago")
+  swing(tab, mark)
+  saved = tab.stored(:local, "bookmark")
+  for (chance, fact) in [
+    (Chance.van, "A tall willow leans over the brook."),
+    (Chance.old_clock, "There's no bench in the playground."),
+    (Chance.label, "A Save Our Roof banner hangs on the library."),
+  ] {
+    cross_out(tab, chance)
+    expect tab.texts(css(".would-be span")) == [fact]
+    tab.click("Try something else")
+    expect tab.is_focused(css("#standing-{chance.name} .cross-out"))
+    expect tab.count(css(".standing")) == 10 and tab.count(css(".kept")) == 0
+    tab.press("escape")
+    expect heading(tab) == mark and tab.stored(:local, "bookmark") == saved
+  }
+
+  // Once nothing rests on the van, it can go.
+  for chance in [Chance.wall, :van] { cross_out(tab, chance) }
+  expect standing(tab).size == 8
+}
+
+test "from any other stop she ends at the change's own future, and passes no surprise" {
+  set_time_limit(120s)
+  plan = plan_of([hide(:letter, :umbrella), deed(:paint)])
+  tab = open_game(plan)
+  tab.set_reduced_motion(each(false, true))
+  for mark in ["Today", "An hour ago", "Thirty years from now", "Sixty years ago"] {
+    tab.store(:local, "bookmark", json.encode(Bookmark { plan, highest: :sixty_years }))
+    swing(tab, mark)
+    cross_out(tab, :paint)
+    expect heading(tab) == "Thirty years from now" and tab.count(css("dialog")) == 0
+    expect standing(tab) == ["Hide a letter in Mr Finch's umbrella"]
+    expect in_notebook(tab, ".surprises li").is_empty()
+  }
+}
+
+test "in mid-air it's saved at once, and whatever she presses next, the swing goes on working" {
+  set_time_limit(120s)
+  (button, title) = each(
+    ("Sound", "An hour from now"),
+    ("Pump higher", "A week from now"),
+    ("Swing back", "An hour ago"),
+  )
+  tab = open_game(plan_of([hide(:letter, :umbrella), hide(:savings, :clock)]))
+  tab.set_reduced_motion(false)
+  tab.click("Sixty years from now")
+  wait(1s)
+  for name in ["Notebook", "Cross it out: Hide savings in the library clock, ten years ago"] {
+    tab.click(name)
+  }
+
+  for name in ["Notebook", cross_out_letter, button] { tab.click(name) }
+  expect tab.stored(:local, "bookmark") == json.encode(Bookmark { highest: :sixty_years })
+  wait_for_swing(tab)
+  expect heading(tab) == title
+  make_change(tab, hide(:letter, :umbrella))
+  expect outlook(tab) == "Biscuit is safe"
+}
+
+test "a tab that has missed a save crosses nothing out, and its notebook catches up" {
+  set_time_limit(120s)
+  tab = open_game(plan_of([deed(:van)]))
+  tab.click("Notebook")
+  plan = plan_of([deed(:van), hide(:seeds, :wall)])
+  other_game = json.encode(Bookmark { plan, highest: :sixty_years })
+  tab.store(:local, "bookmark", other_game, is_heard: false)
+  swing(tab, "Cross it out: Wedge the milk van's wheel, ten years ago")
+  expect tab.stored(:local, "bookmark") == other_game and heading(tab) == "Today"
+  expect tab.texts(css(".standing b")) == ["Keeps today the same", "Needed for"]
+}
+
+test "two tabs with the notebook open can each cross a change out" {
+  set_time_limit(120s)
+  first = open_game(plan_of([hide(:letter, :umbrella), hide(:seeds, :caravan), deed(:van)]))
+  second = open_page(browser: "tab")
+  for tab in [first, second] { tab.click("Notebook") }
+  first.click(cross_out_letter)
+  second.click("Cross it out: Hide seeds under the caravan, a year ago")
+  for tab in [second, first] {
+    wait_for_swing(tab)
+    expect standing(tab) == ["Wedge the milk van's wheel"]
+  }
 }
