@@ -83,6 +83,15 @@ test "crossing out one change of the whole plan undoes the ending, and the other
   expect secrets_today(tab).size == 6
   go_to(tab, :front(:sixty_years))
   expect outlook(tab) == "The motorway has come"
+  for mark in ["Sixty years from now", "Sixty years ago"] {
+    swing(tab, mark)
+    expect tab.texts(css(".next li")) == ["The green is a car park"]
+    expect tab.count(css(".hints")) == 0
+  }
+
+  go_to(tab, :back(:year))
+  for button in ["A hint", "Another hint", "The answer"] { tab.click(button) }
+  expect tab.texts(css(".hints p"))[2..] == ["A year ago, hide seeds under the caravan."]
 }
 
 test "a surprise stays seen once its cause is crossed out" {

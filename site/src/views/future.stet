@@ -2,17 +2,16 @@
 import icons { Icon }
 import ../play
 import ../rules/calendar { Reach }
-import ../rules/prospects { diary, trouble_at, troubles_in_her_way }
+import ../rules/prospects { diary, trouble_at }
 import ./close_up { CloseUp }
 import ./happenings { Happenings }
-import ./hints { Hints }
+import ./hints { Help }
 import ./script { headline, rescued_scene, troubled_scene }
 import ./try_it { TryIt }
 
 pub view Future(reach: Reach) {
   live is_rescued = play.rescued.has(reach)
   live happenings = diary(play.plan, reach)
-  live troubles_left = if reach == :sixty_years { troubles_in_her_way(play.plan) } else { [] }
 
   if not play.freed.is_empty() {
     <section class="freed">
@@ -40,17 +39,9 @@ pub view Future(reach: Reach) {
   <h3>"How it came about"</h3>
   <Happenings happenings={@happenings}/>
   if not @is_rescued {
-    <Hints reach={reach}/>
-    if @troubles_left.is_empty() {
+    <Help reach={reach}>
       <p class="next">"Swing back {reach.span}, and see what you can do."</p>
-    } else {
-      <div class="next">
-        <p>"Wren is ready. Left to put right:"</p>
-        <ul class="facts">
-          for trouble in @troubles_left { <li>{headline(trouble, false)}</li> }
-        </ul>
-      </div>
-    }
+    </Help>
   } else if reach.higher() is some(higher) {
     <p class="next">"Pump higher to see {higher.span} ahead."</p>
   } else {

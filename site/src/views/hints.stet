@@ -2,8 +2,28 @@
 import icons { Icon }
 import ../play
 import ../rules/calendar { Reach }
+import ../rules/prospects { troubles_in_her_way }
+import ./script { headline }
 
-pub view Hints(reach: Reach) {
+// A trouble's hints, and then `children`. The last hints tell how to get Wren ready, so once she
+// is, the troubles that are left take the place of both.
+pub view Help(reach: Reach, children: view()) {
+  live troubles_left = if reach == :sixty_years { troubles_in_her_way(play.plan) } else { [] }
+
+  if @troubles_left.is_empty() {
+    <Hints reach={reach}/>
+    children()
+  } else {
+    <div class="next">
+      <p>"Wren is ready. Left to put right:"</p>
+      <ul class="facts">
+        for trouble in @troubles_left { <li>{headline(trouble, false)}</li> }
+      </ul>
+    </div>
+  }
+}
+
+view Hints(reach: Reach) {
   live count = play.hints_given.get(reach) else 0
   live all = hints_for(reach)
 

@@ -1,5 +1,5 @@
 import test_tabs { css }
-import ../helpers { go_to, open_game }
+import ../helpers { go_to, open_game, swing }
 import ../rules/calendar { Reach, describe }
 import ../rules/helpers as rules { hide, plan_of, solution }
 import ../rules/plan { Plan }
@@ -48,20 +48,26 @@ test "a trouble that's put right out of turn is the one that's marked" {
   ]
 }
 
-test "when Wren is ready but too much is lost, the last future names the troubles that are left" {
+test "when Wren is ready but too much is lost, both ends name the troubles that are left" {
   tab = open_game(
     plan_of(solution().filter(change => change.chance is not :bottom_sack | :caravan))
   )
-  go_to(tab, :front(:sixty_years))
-  expect tab.texts(css(".next li")) == ["The bakery has closed", "The green is a car park"]
-  expect not tab.has_text(css(".leaf"), "Swing back")
+  for button in ["Sixty years from now", "Swing back"] {
+    swing(tab, button)
+    expect tab.texts(css(".next li")) == ["The bakery has closed", "The green is a car park"]
+    expect not tab.has_text(css(".leaf"), "Swing back") and tab.count(css(".hints")) == 0
+  }
 
   go_to(tab, :front(:week))
   expect tab.texts(css(".next")) == ["Swing back a week, and see what you can do."]
+  expect tab.is_visible("A hint")
 }
 
 test "until Wren is ready, the last future sends her back sixty years" {
   tab = open_game(plan_of(solution()[1..9]))
   go_to(tab, :front(:sixty_years))
   expect tab.texts(css(".next")) == ["Swing back sixty years, and see what you can do."]
+  expect tab.is_visible("A hint")
+  go_to(tab, :back(:sixty_years))
+  expect tab.is_visible("A hint") and tab.count(css(".next")) == 0
 }

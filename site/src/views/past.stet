@@ -5,7 +5,7 @@ import ../rules/calendar { Reach }
 import ../rules/plan { Act, Chance, Change, chances_at }
 import ./clues { clue, pin_of }
 import ./gift_icon { GiftIcon }
-import ./hints { Hints }
+import ./hints { Help }
 import ./script { headline, past_scene }
 
 pub view Past(reach: Reach) {
@@ -26,7 +26,7 @@ pub view Past(reach: Reach) {
   </ol>
   if not play.rescued.has(reach) {
     <h3>"To put right: {headline(reach, false)}"</h3>
-    <Hints reach={reach}/>
+    <Help reach={reach}/>
   }
 }
 
