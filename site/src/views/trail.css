@@ -1,6 +1,6 @@
 .link { display: flex; justify-self: start; gap: 0.2rem; min-height: 1.75rem; font-size: 0.85rem }
 
-.trail { display: grid; grid-template-columns: 1fr 1fr; gap: 0.3rem 0.6rem; margin-bottom: 0.3rem }
+.trail { display: grid; grid-template-columns: 1fr 1fr; gap: 0.3rem 0.6rem; margin-bottom: 0.3rem; scroll-margin-bottom: 0.6rem }
 
 figure { margin: 0 }
 figcaption { margin-top: 0.25rem; font: 0.9rem/1.3 var(--font-heading); color: inherit }

@@ -21,12 +21,16 @@ pub view Trail(finding: Finding) {
     class="link"
     aria-label="Trail of {@secret.gift.phrase} {@secret.nook.place}, {@when_hidden}"
     aria-expanded={@is_open}
-    on.click={@is_open = not @is_open}
+    on.click={
+      @is_open = not @is_open
+      await next_draw()
+      if @is_open { Window.scroll_into_view("trail-{@secret.chance.name}") }
+    }
   >
     <Icon name={if @is_open { icons.chevron_down } else { icons.chevron_right }}/>"Trail"
   </button>
   if @is_open {
-    <div class="trail">
+    <div id="trail-{@secret.chance.name}" class="trail">
       <Moment class="hiding" time={@secret.hidden_at()} subject={:secret(@secret)}>
         <span>"{@secret.gift.label} {@secret.nook.place}."</span>
       </Moment>

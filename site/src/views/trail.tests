@@ -1,7 +1,7 @@
 import test_tabs { BrowserTab, css }
 import ../helpers { go_to, is_in_sight, make_change, open_game, open_page, open_trail, phones }
 import ../rules/helpers as rules { all_stops, deed, hide, plan_of, solution }
-import ../rules/plan { Chance, Plan }
+import ../rules/plan { Act, Chance, Plan }
 import ../rules/swing { Stop }
 
 with test_tabs
@@ -88,4 +88,28 @@ test "on a phone, the keyboard opens and shuts a trail, and both of its close-up
   expect not tab.overflows_horizontally(css("dialog"))
   tab.press("space")
   expect tab.count(css(".trail")) == 0
+}
+
+test "each trail comes into sight as it opens, down to the last, and its button stays in sight" {
+  set_time_limit(120s)
+  size = each(phones[0], phones[1], (1280, 800))
+  tab = open_game(plan_of(solution()))
+  tab.resize(size.0, size.1)
+  tab.click("Notebook")
+  frame = tab.bounding_box(css("dialog"))
+  for change in plan_of(solution()).changes() {
+    if change.act != Act.do_deed {
+      for key in ["tab", "enter"] { tab.press(key) }
+      parts = tab.bounding_boxes(css("#standing-{change.chance.name} :is(:focus, canvas, .today)"))
+      expect (change, parts.size) == (change, 4)
+      for box in parts {
+        is_in_frame = box.y >= frame.y and box.y + box.height <= frame.y + frame.height
+        expect (change, is_in_frame) == (change, true)
+      }
+    }
+
+    tab.press("tab")
+  }
+
+  expect not tab.overflows_horizontally(css("dialog"))
 }
