@@ -7,9 +7,10 @@ import ./people { Person, paint_person }
 const bright_colors: List<Text> = ["#e2503c", "#3f9bb5", "#f2b93b", "#8f6fd0", "#4fa870"]
 const skins: List<Text> = ["#e9b48c", "#8f5a3a", "#f3cdb0", "#c2855a"]
 
+// They keep to the left of the dial, whose tags are painted over the street.
 pub fn paint_placards(pen: Pen) {
   for i, word in ["SAVE", "LINNET", "STREET"] {
-    pen.at(330.0 + F64(i) * 116.0, 700, turn: scatter(i, -0.1, 0.1), () => {
+    pen.at(74.0 + F64(i) * 116.0, 700, turn: scatter(i, -0.05, 0.05), () => {
       pen.box(-3, -60, 6, 60, timber)
       pen.box(-52, -98, 104, 44, cream)
       pen.write(word, 0, -75, 24, scarlet)

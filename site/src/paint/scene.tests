@@ -59,3 +59,18 @@ test "each stop's picture has the sights of its own time, and no others" with te
     expect (stop, misdrawn(tab, street_at(plan, stop.time()), stop)) == (stop, [])
   }
 }
+
+test "the dial's tag leaves all three placards clear" with test_tabs {
+  set_time_limit(120s)
+  plan = plan_of(solution().filter(change => change.chance != :caravan))
+  (tab, stop) = (open_game(plan), Stop.front(:sixty_years))
+  go_to(tab, stop)
+  wait(1s)
+  scale = tab.bounding_box(css("#street")).width / width
+
+  // These are on the blank card, above and below each word, and at the end that's nearest the tag.
+  for (x, y) in [(74, 609), (74, 641), (190, 609), (190, 641), (306, 609), (306, 641), (348, 640)] {
+    pixel = tab.color_at(css("#street"), F64(x) * scale, F64(y) * scale)
+    expect (x, y, has_paint_of(pixel, :placards, street_at(plan, stop.time()))) == (x, y, true)
+  }
+}
