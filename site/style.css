@@ -69,6 +69,7 @@ h3 { font-size: 0.75rem; font-weight: 700; letter-spacing: 0.08em; text-transfor
 .close-up { display: block; width: 100%; height: auto; border-radius: 0.6rem }
 .facts { margin: 0.3rem 0 0; padding-left: 1.2rem; font-size: 0.9rem }
 .leaf .next { margin-top: auto; font-size: 0.9rem; font-weight: 700; color: #a03d20 }
+.leaf h3 + .next { margin-top: 0 }
 
 @keyframes appear { from { opacity: 0 } }
 
