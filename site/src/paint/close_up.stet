@@ -29,7 +29,8 @@ table frame_of(feature: Feature) -> (F64, F64, F64) {
   :wall or :van                       => (1350, 570, 400)
   :elm or :willow                     => (1400, 340, 800)
   :bench or :slide or :campaign       => (330, 800, 680)
-  :capsule or :cherry or :wren        => (1280, 830, 640)
+  :capsule or :cherry                 => (1280, 830, 640)
+  :wren                               => (420, 830, 640)
 }
 
 fn frame_around(subject: Subject, street: Street) -> (F64, F64, F64) {

@@ -64,8 +64,8 @@ pub table spot_of(sight: Sight) -> Spot {
   :bench           => Spot { x: 290, y: 788, paint: 0xd08f50 }
   :slide           => Spot { x: 90, y: 829, paint: 0xffd166 }
   :cherry          => Spot { x: 1350, y: 930, paint: 0x6b4a36 }
-  :wren_grown      => Spot { x: 1200, y: 793, paint: 0x4a2c25 }
-  :wren_old        => Spot { x: 1200, y: 793, paint: 0xeeeae2 }
+  :wren_grown      => Spot { x: 416, y: 816, paint: 0x4a2c25 }
+  :wren_old        => Spot { x: 416, y: 816, paint: 0xeeeae2 }
   :placards        => Spot { x: 306, y: 607, paint: 0xfff8e8 }
   :flyover         => Spot { x: 900, y: 180, paint: 0x7b7b84 }
   :party           => Spot { x: 210, y: 443, paint: 0xfff0b8 }

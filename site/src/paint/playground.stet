@@ -17,7 +17,9 @@ pub fn paint_playthings(pen: Pen, street: Street, seconds: F64) {
   if street.look(:wren) is not none {
     hair = if street.has(:wren_old) { "#eeeae2" } else { "#4a2c25" }
     wave = if street.has(:party) { 2.1 + 0.3 * (seconds * 5.0).sin() } else { 0.0 }
-    paint_person(pen, 1200, 965, Person { coat: "#f7c33c", hair, size: 1.9, has_scarf: true, wave })
+
+    // She stands well away from the time capsule, whose gift glows over all that's near it.
+    paint_person(pen, 416, 988, Person { coat: "#f7c33c", hair, size: 1.9, has_scarf: true, wave })
   }
 }
 

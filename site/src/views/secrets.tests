@@ -1,9 +1,10 @@
 import test_tabs { BrowserTab, TestColor, css, wait }
 import ../helpers { be_refused, go_to, heading, make_change, open_game, open_page, wait_for_swing }
-import ../paint/helpers as spots { gift_in }
+import ../paint/helpers as spots { gift_in, spot_of }
 import ../paint/pen { width }
 import ../rules/helpers as rules { all_stops, deed, hide, plan_of, solution }
 import ../rules/plan { Gift, Nook, Plan }
+import ../rules/swing { Stop }
 
 with test_tabs
 
@@ -51,6 +52,28 @@ test "the picture and the list show the same gifts at each of the 13 stops" {
     "A letter in Mr Finch's library book", "Seeds inside the new wall",
     "Savings in the library clock", "A letter in the time capsule",
   ]
+}
+
+// From grown Wren's hair down to her boots, and out to her hands.
+fn pixels_of_wren(tab: BrowserTab) -> List<TestColor> {
+  wait(1s)
+  (hair, scale) = (spot_of(:wren_grown), tab.bounding_box(css("#street")).width / width)
+  [(0.0, 0.0), (0.0, 30.0), (0.0, 90.0), (-32.0, 100.0), (32.0, 100.0), (11.0, 160.0)].map(
+    ((x, y)) => tab.color_at(css("#street"), (hair.x + x) * scale, (hair.y + y) * scale)
+  )
+}
+
+test "neither the capsule's gift nor its glow covers grown Wren" {
+  set_time_limit(120s)
+  gift = each(Gift.letter, :savings, :seeds)
+  tab = open_game(plan_of(solution() + [hide(gift, :capsule)]))
+  for stop in [Stop.front(:ten_years), :front(:thirty_years)] {
+    go_to(tab, stop)
+    plain = pixels_of_wren(tab)
+    tab.click("Secrets")
+    expect glowing(tab) == ["{gift.label} in the time capsule"] and pixels_of_wren(tab) == plain
+    tab.click("Secrets")
+  }
 }
 
 test "nothing glows until she hangs still" {
