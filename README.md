@@ -9,7 +9,8 @@ come to light only later.
 **Pump higher** to see the next trouble, **Swing back**, and pick a numbered thing to alter. The
 arrow keys work the swing too, and the ruler goes to any time that she has reached. There are six
 troubles to put right, three hints for each, and ten surprises for those who hide the wrong thing.
-**Secrets** shows where her gifts lie, and the **Notebook** shows how her plan fits together.
+**Secrets** shows where her gifts lie, and the **Notebook** shows how her plan fits together,
+and lets you cross a change out.
 
 It's written in Stet, whose pages are experimental. It has been tried only in Chromium.
 
@@ -61,8 +62,8 @@ It's written in Stet, whose pages are experimental. It has been tried only in Ch
 - **Cross it out,** beside each standing change in the notebook, takes that change back in one
   press. The notebook closes, and she ends at the future that matches the change's time.
 - **It's an ordinary swing's one change,** wherever she is, even in mid-air. The picture cuts to the
-  back of that swing, the change is taken back and saved there, and she swings forward. No stop that
-  the cut skips is shown, so none counts for a surprise.
+  back of that swing, the change is taken back and saved there, and she swings forward. She stops
+  nowhere on the way, so only where she lands counts for a surprise.
 - **A change that "Keeps today the same" is refused,** since today never changes. The refusal opens
   over the notebook and shows the fact that would break. She stays where she was, and nothing is
   kept.
@@ -102,6 +103,11 @@ These are proved, for calls that return. All but the last are in `site/src/rules
   have been refused before, and wouldn't be now.
 - **A refused gift or deed is kept** once, until she makes that change. Nothing else is kept, and
   swinging loses none.
+- **Crossing out costs her just that change.** From any stop, a standing change at a height that she
+  has reached is either taken back at the back of a swing to its own time, or refused. It's refused
+  just when today would show it, names those facts, and then leaves the game as it was. Her other
+  changes, her kept refusals and her height are the same either way. Where she lands, the save and
+  her surprises are only tested.
 - **Secrets and the trails agree.** A gift is counted as hidden from the time that she hid it until
   just before its trail says that it's found. That each gift has the right trail is only tested.
 - **Start over waits for her yes.** This rests on Stet's experimental model of a page.
@@ -125,10 +131,13 @@ shows. So these are only tested:
   can stand is in its first close-up, and what it became is in its second.
 - **That the page says what the rules foretell.** The notebook is read back in three games with
   every gift and deed kept or standing. So are the marks, what's freed and for how long, and Try it.
+- **That Cross it out does as it says:** at both ends of a swing, from today, in mid-air, in two
+  tabs, by keyboard, and when it's refused.
 - **That the hints work.** Each answer is followed from its words alone, and the lengths of time in
   the clues and hints are held to the history. The rest of their words have only been read.
 - That the two ends are drawn as mirror images, that each pin stands near its thing, and that each
   leaf tells of its own time.
+- That each trail opens in sight, that no tag covers a placard, and that no gift covers grown Wren.
 - That a change leaves alone all that came before it, and that accepted changes can always be undone
   in reverse order.
 - That a tab doesn't erase a save that it hasn't heard of, and that a failed save is made good.
@@ -144,14 +153,15 @@ If you move or recolor a sight or a gift, or change a wash over the picture, upd
 
 - A hiding place holds one gift from each time. Her pockets never run out.
 - A height that's new to her takes a pump of its own, but no trouble has to be mended first. Pumps
-  in mid-air add up, and a swing is always finished before the next begins.
+  in mid-air add up, and a swing is always finished before the next begins. Crossing out skips
+  the rest of its flight, and any pumps that were waiting.
 - Her changes, her height, her kept refusals and the surprises that she has seen are saved in the
   browser. After a reload, or when another tab plays on or has a new refusal to keep, the swing is
   at rest and the hints are hidden again. A saved game that can't be read, or that would show today,
   starts afresh. The Notebook has **Start over**.
 - A tab that has missed another's save takes it up at her next move or stop, or when the notebook is
-  opened. It drops a change that she asks for then, or a move to a height that the other hasn't
-  reached.
+  opened. It drops a change that she asks for or crosses out then, or a move to a height that the
+  other hasn't reached.
 - The bottom sack and the library book are soon taken indoors, so their gifts then glow through the
   bakery's window and the cottage's attic.
 - If a save fails, a notice says so, and it's tried again at each swing. If another tab saves
