@@ -74,46 +74,46 @@ It's written in Stet, whose pages are experimental. It has been tried only in Ch
 
 ## The rules that it keeps
 
-These are proved, for calls that return. All but the last are in `site/src/rules`.
+These are proved, though no proof rules out a crash or a hang. All but the last are about the rules
+in `site/src/rules`, and not about the page that uses them.
 
 - **Today never changes.** After any accepted changes, every visible fact of today is as it first
   was. That's checked on every change and on every saved game, by playing history through again, and
   the proof is that nothing gets past the check.
 - **A refusal is honest.** A change that she can reach is refused just when it would break a visible
-  fact of today. The refusal names all the facts that would break and no others, holds today as it
-  would have been, and leaves her changes and the swing as they were.
-- **Each scene is recomputed from all the accepted changes.** A stop's scene is what a replay of
-  history to that stop's own time returns. The replay plays every event up to then, once and in
-  order. It makes every standing change up to then, and no other, each at the time that she swung
-  back to. That it returns the street which those events and changes left is only tested.
+  fact of today. The refusal names those facts and no others, and comes with today as it would have
+  been. Her changes and the swing stay as they were.
+- **Each scene is recomputed from all the accepted changes.** History is replayed up to the scene's
+  own time, with every event once and in order. Every standing change up to then is made, at the
+  time that she swung back to, and no other is. That the scene is just the street which they leave
+  is only tested.
 - **One thing, at the back.** A change is accepted only at the back of a swing to its own time, and
   only once in that swing. It alters one thing in a way that suits that thing, and all the other
   changes stand. At the back of each new swing she may try any change of that time, or swap one, or
   take one back.
 - **The two ends match.** From the past she always goes to the future that's equally far from today,
-  and there's no other way into the future. A higher swing goes further, and a swing marks no
-  height as reached but its own.
+  and there's no other way into the future. A higher swing goes further, and she gains a new height
+  only by a swing that high.
 - **A saved game resumes whole or not at all.** Once it has been read, it gives back all of her
   changes and her height, unless a change makes no sense or would show today. Her kept refusals
   come back with them, apart from any that she couldn't ask for again.
-- **What's foretold is what the swing would answer.** The facts that a change is said to break are
-  just those that its refusal would name. A standing change keeps today the same just when taking it
-  back would be refused, and is otherwise needed for just the troubles that would return. A choice
-  is still blocked just when it's kept and would be refused. It's freed just when it's kept, would
-  have been refused before, and wouldn't be now.
+- **The notebook foretells what the swing would answer.** "Would break" has just the facts that a
+  refusal would name. A change "Keeps today the same" just when taking it back would be refused.
+  Otherwise it's "Needed for" just the troubles that would return. A kept refusal is still blocked
+  just when it would be refused again, and is freed just when it was blocked and no longer is.
 - **A refused gift or deed is kept** once, until she makes that change. Nothing else is kept, and
   swinging loses none.
-- **Crossing out costs her just that change.** From any stop, a standing change at a height that she
-  has reached is either taken back at the back of a swing to its own time, or refused. It's refused
-  just when today would show it, names those facts, and then leaves the game as it was. Her other
-  changes, her kept refusals and her height are the same either way. Where she lands, the save and
-  her surprises are only tested.
+- **Crossing out costs her just that change.** From any stop, she can cross out a standing change at
+  a height that she has reached. It's taken back at the back of a swing to its own time, unless
+  today would show that. Then it's refused with those facts, and nothing changes. Either way her
+  other changes, her kept refusals and her height stay the same.
 - **Secrets and the trails agree.** A gift is counted as hidden from the time that she hid it until
   just before its trail says that it's found. That each gift has the right trail is only tested.
 - **Start over waits for her yes.** This rests on Stet's experimental model of a page.
 
-The proofs stop short of what each event and change does to the street, and of all that the page
-shows. So these are only tested:
+The proofs don't cover what each event and change does to the street, or whether a trouble counts as
+put right. Nor do they cover what the page shows, where its buttons send her, her surprises, or that
+her game gets saved and reaches other tabs. So these are only tested:
 
 - **That the history is right.** `rules/model.tests` has a second account of the puzzle, with no
   history in it. For each of the 81,920 sets of changes that can stand, the two agree on all 13
