@@ -83,6 +83,9 @@ pub fn outlook(tab: BrowserTab) -> Text { tab.texts(css(".outlook h3")).join("|"
 // A phone that's upright, and one that's on its side.
 pub const phones: List<(Int, Int)> = [(390, 760), (844, 390)]
 
+// Phones on their sides, under their browsers' bars.
+pub const short_phones: List<(Int, Int)> = [(640, 280), (800, 280), (740, 300), (844, 340)]
+
 // Whether all of an element is in a window of this size.
 pub fn is_in_sight(tab: BrowserTab, target: Str, size: (Int, Int)) -> Bool {
   tab.bounding_boxes(target).all(box => {

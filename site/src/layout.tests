@@ -1,6 +1,6 @@
 // How the page fits its window.
 import test_tabs { BrowserTab, css }
-import ./helpers { heading, is_in_sight, open_game, open_page, outlook, swing }
+import ./helpers { heading, is_in_sight, open_game, open_page, outlook, short_phones, swing }
 import ./rules/plan { Plan }
 
 with test_tabs
@@ -24,7 +24,7 @@ test "in a middling window, the rule can be read and Swing forward pressed" {
 }
 
 test "on a short phone, the picture and the four buttons are in sight, and clear of the leaf" {
-  size = each((640, 280), (800, 280), (740, 300), (844, 340))
+  size = short_phones[each(0..short_phones.size)]
   tab = open_page()
   tab.resize(size.0, size.1)
   expect is_leaf_clear(tab) and is_in_sight(tab, css(playground), size)
@@ -36,4 +36,41 @@ test "on the smallest phone on its side, she can scroll down to the buttons" {
   expect is_leaf_clear(tab) and not tab.overflows_horizontally(css("html, .leaf"))
   tab.scroll_by(css("h1"), 0, 300)
   expect is_in_sight(tab, css(".controls button"), (568, 320))
+}
+
+// These run from the limits up, and have a size at each side of every change of layout.
+const widths: List<Int> = [
+  320, 360, 480, 576, 577, 639, 640, 667, 740, 800, 896, 897, 960, 1024, 1152, 1366, 1920,
+]
+
+const heights: List<Int> = [280, 300, 320, 352, 353, 375, 430, 512, 513, 700, 1368]
+
+type Width = Int where 320 <= it <= 2000
+type Height = Int where 280 <= it <= 1400
+
+fn expect_fit(tab: BrowserTab, size: (Int, Int)) {
+  tab.resize(size.0, size.1)
+  parts = tab.bounding_boxes(css("{playground}, .leaf, .page > header > *"))
+  for i, part in parts {
+    expect (size, i, parts[..i].any(other => other.overlaps(part))) == (size, i, false)
+  }
+
+  spills = tab.overflows_horizontally(css("html, .controls button, .mark:not(.future)"))
+  expect (size, spills) == (size, false)
+  if size.0 >= 640 and size.1 <= 512 {
+    expect (size, is_in_sight(tab, css("{playground}, .leaf"), size)) == (size, true)
+  }
+}
+
+test "no part of the page covers another, and a phone on its side shows them all" {
+  set_time_limit(120s)
+  tab = open_game(Plan {})
+  for width in widths {
+    for height in heights { expect_fit(tab, (width, height)) }
+  }
+}
+
+test "the page fits any window within the limits" (width: Width, height: Height) {
+  set_time_limit(120s)
+  expect_fit(open_game(Plan {}), (width, height))
 }

@@ -1,5 +1,5 @@
 import test_tabs { BoundingBox, BrowserTab, TestColor, css, wait }
-import ../helpers { go_to, open_game, open_page, outlook, phones, swing, tamper }
+import ../helpers { go_to, open_game, open_page, outlook, phones, short_phones, swing, tamper }
 import ../paint/helpers as spots { spot_of }
 import ../rules/calendar { Reach }
 import ../rules/history { street_at }
@@ -212,7 +212,8 @@ test "each past has a pin for each thing in its list, all inside the picture, on
 
 test "on a phone, no two pins overlap, whichever is picked" {
   set_time_limit(120s)
-  size = phones[each(0..phones.size)]
+  sizes = phones + short_phones + [(640, 353)]
+  size = sizes[each(0..sizes.size)]
   tab = open_game(Plan {})
   tab.resize(size.0, size.1)
   for reach in Reach.all {
