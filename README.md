@@ -72,6 +72,14 @@ It's written in Stet, whose pages are experimental. It has been tried only in Ch
 - A crossed-out gift leaves Secrets, and its trail goes. A crossed-out change isn't kept as a
   refusal, and can be made again.
 
+## Fitting the window
+
+These hold in any window that's at least **320 wide and 280 high**.
+
+- The leaf is clear of the picture, the ruler and the swing buttons.
+- On a phone on its side, **from 640 wide** and up to 512 high, the picture and all four buttons are
+  in sight together, and no pins overlap. A narrower one scrolls down to its buttons.
+
 ## The rules that it keeps
 
 These are proved, though no proof rules out a crash or a hang. All but the last are about the rules
@@ -143,8 +151,9 @@ her game gets saved and reaches other tabs. So these are only tested:
 - That a tab doesn't erase a save that it hasn't heard of, and that a failed save is made good.
 - That Start over leaves nothing of the last game, and that each dialog opens at its heading.
 - That with less motion no frame shows a stop on the way.
-- The controls, writing and reading a saved game, its surprises, and the fit and the keyboard at 390
-  by 760 and 844 by 390. No test listens to the sound.
+- That the page fits its window, at 187 set sizes and 100 that are drawn at random.
+- The controls, writing and reading a saved game, its surprises, and the keyboard at 390 by 760 and
+  844 by 390. No test listens to the sound.
 
 If you move or recolor a sight or a gift, or change a wash over the picture, update
 `paint/helpers.tests`. If you move a hiding place, update `views/secrets.tests`.
@@ -168,8 +177,7 @@ If you move or recolor a sight or a gift, or change a wash over the picture, upd
   meanwhile, that tab's game is the one that's kept, and this one plays on unsaved until a reload.
 - If the device asks for less motion, only the stop that she's going to is painted, and the weather
   stands still.
-- On a phone, the score shows, no pins overlap and no notice covers Notebook. On its side, the
-  picture and the four swing buttons are in sight together.
+- On a phone, the score shows, no pins overlap and no notice covers Notebook.
 
 ## The code
 

@@ -37,7 +37,8 @@ body { background: var(--night) }
 
 main { display: grid; grid-template-columns: minmax(0, 1fr) var(--leaf-width); gap: 1rem }
 
-.playground { display: grid; gap: 0.75rem; align-content: start }
+/* The picture, the ruler and the buttons take their width from this, and can't widen it. */
+.playground { container-type: inline-size; display: grid; grid-template-columns: minmax(0, 1fr); gap: 0.75rem; align-content: start }
 
 /* In a smaller window there's no room for notices in the header, so they keep to the foot. */
 @media (min-width: 72rem) and (min-height: 32.01rem) {
@@ -86,19 +87,31 @@ h3 { font-size: 0.75rem; font-weight: 700; letter-spacing: 0.08em; text-transfor
 
 @media (max-width: 36rem) {
   .page { gap: 0.5rem; padding-top: 0.4rem }
+}
+
+@media (max-width: 36rem), (min-width: 40rem) and (max-height: 22rem) {
   .page > header { display: grid; grid-template-columns: 1fr auto auto; gap: 0 0.25rem }
   .score { grid-area: 2 / 1; margin: 0 }
   .secrets-switch { grid-area: 2 / 2 / auto / span 2; justify-self: end }
 }
 
 /* On a phone that's on its side, the leaf stays beside the picture, and nothing else scrolls. */
-@media (min-width: 36.01rem) and (max-height: 32rem) {
+@media (min-width: 40rem) and (max-height: 32rem) {
   .page { max-width: none; align-content: center; gap: 0.25rem; padding: 0.25rem 0.6rem 0.5rem }
   .page > header h1 { font-size: 1.3rem }
   main { grid-template-columns: min((100dvh - 8rem) * 1.6, 62%) minmax(0, 1fr); gap: 0.6rem }
   .playground { gap: 0.35rem }
   .leaf { contain: size; gap: 0.5rem; padding: 0.8rem }
   .leaf h2 { font-size: 1.4rem }
+}
+
+/* On a shorter one the header goes over the leaf, or the picture would be too small for its pins. */
+@media (min-width: 40rem) and (max-height: 22rem) {
+  .page { grid-template: auto 1fr / min((100dvh - 5rem) * 1.6, 100% - 19rem) minmax(0, 1fr); column-gap: 0.6rem; padding-bottom: 0.25rem }
+  .page > header { grid-area: 1 / 2 }
+  .page > header h1 { font-size: 1.1rem }
+  main { display: contents }
+  .playground { grid-area: 1 / 1 / span 2; align-content: center; gap: 0.25rem }
 }
 
 dialog.light { background: var(--paper); color: #33282c }

@@ -1,4 +1,5 @@
 // How the page fits its window.
+import random
 import test_tabs { BrowserTab, css }
 import ./helpers { heading, is_in_sight, open_game, open_page, outlook, short_phones, swing }
 import ./rules/plan { Plan }
@@ -45,9 +46,6 @@ const widths: List<Int> = [
 
 const heights: List<Int> = [280, 300, 320, 352, 353, 375, 430, 512, 513, 700, 1368]
 
-type Width = Int where 320 <= it <= 2000
-type Height = Int where 280 <= it <= 1400
-
 fn expect_fit(tab: BrowserTab, size: (Int, Int)) {
   tab.resize(size.0, size.1)
   parts = tab.bounding_boxes(css("{playground}, .leaf, .page > header > *"))
@@ -64,13 +62,16 @@ fn expect_fit(tab: BrowserTab, size: (Int, Int)) {
 
 test "no part of the page covers another, and a phone on its side shows them all" {
   set_time_limit(120s)
+  height = heights[each(0..heights.size)]
   tab = open_game(Plan {})
-  for width in widths {
-    for height in heights { expect_fit(tab, (width, height)) }
-  }
+  for width in widths { expect_fit(tab, (width, height)) }
 }
 
-test "the page fits any window within the limits" (width: Width, height: Height) {
+test "the page fits windows of sizes that are drawn at random" {
   set_time_limit(120s)
-  expect_fit(open_game(Plan {}), (width, height))
+  var rng = random.new(each(1, 2, 3, 4))
+  tab = open_game(Plan {})
+  for _ in 0..25 {
+    expect_fit(tab, (320 + rng.below(900), 280 + rng.below(400)))
+  }
 }
