@@ -1,7 +1,9 @@
 // How the page fits its window.
 import random
 import test_tabs { BrowserTab, css }
-import ./helpers { heading, is_in_sight, open_game, open_page, outlook, short_phones, swing }
+import ./helpers {
+  heading, is_in_sight, open_game, open_page, outlook, short_phones, swing, wait_for_swing,
+}
 import ./rules/plan { Plan }
 
 with test_tabs
@@ -74,4 +76,28 @@ test "the page fits windows of sizes that are drawn at random" {
   for _ in 0..25 {
     expect_fit(tab, (320 + rng.below(900), 280 + rng.below(400)))
   }
+}
+
+// Whether all of the leaf is within its width, and each choice's words are within its button.
+fn does_leaf_fit(tab: BrowserTab) -> Bool {
+  not tab.overflows_horizontally(css("html, .leaf, .leaf li, .leaf p, .leaf button:not(.blocked)"))
+}
+
+test "on a small phone, all three gifts show whole, and Seeds can be tapped" {
+  set_time_limit(120s)
+  size = each((667, 375), (640, 360), (320, 568))
+  tab = open_game(Plan {})
+  tab.resize(size.0, size.1)
+  for (time, pin) in [
+    ("An hour ago", "Look at 3: The furled umbrella"),
+    ("A year ago", "Look at 2: Under the caravan"),
+  ] {
+    swing(tab, time)
+    tab.tap(pin)
+    expect tab.texts(css(".acts button")) == ["A letter", "Savings", "Seeds"] and does_leaf_fit(tab)
+  }
+
+  tab.tap("Hide seeds under the caravan")
+  wait_for_swing(tab)
+  expect heading(tab) == "A year from now" and tab.is_visible("1 of 6 put right")
 }
