@@ -15,10 +15,10 @@ pub fn open_page(browser: Str = "main") -> BrowserTab {
 
 // A game with these changes, in which she has been as high as the swing goes. It asks for less
 // motion, so that the picture stands still.
-pub fn open_game(plan: Plan) -> BrowserTab {
+pub fn open_game(plan: Plan, kept: [Change] = []) -> BrowserTab {
   tab = open_blank_tab()
   tab.set_reduced_motion(true)
-  tab.store(:local, "bookmark", json.encode(Bookmark { plan, highest: :sixty_years }))
+  tab.store(:local, "bookmark", json.encode(Bookmark { plan, highest: :sixty_years, kept }))
   tab.visit("/")
   tab.set_frame_rate(2)
   tab

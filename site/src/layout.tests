@@ -2,9 +2,11 @@
 import random
 import test_tabs { BrowserTab, css }
 import ./helpers {
-  heading, is_in_sight, open_game, open_page, outlook, short_phones, swing, wait_for_swing,
+  go_to, heading, is_in_sight, open_game, open_page, outlook, short_phones, swing, wait_for_swing,
 }
-import ./rules/plan { Plan }
+import ./rules/helpers as rules { all_changes, all_stops, plan_of, solution }
+import ./rules/plan { Plan, chances_at }
+import ./views/clues { pin_of }
 
 with test_tabs
 
@@ -78,9 +80,11 @@ test "the page fits windows of sizes that are drawn at random" {
   }
 }
 
-// Whether all of the leaf is within its width, and each choice's words are within its button.
+// Whether all of the leaf is within its width, and each choice's words are within its button. A
+// blocked choice's stamp is meant to stick out.
 fn does_leaf_fit(tab: BrowserTab) -> Bool {
-  not tab.overflows_horizontally(css("html, .leaf, .leaf li, .leaf p, .leaf button:not(.blocked)"))
+  parts = "html, .leaf, .leaf > *, .leaf :is(li, p, button:not(.blocked))"
+  not tab.overflows_horizontally(css(parts))
 }
 
 test "on a small phone, all three gifts show whole, and Seeds can be tapped" {
@@ -100,4 +104,31 @@ test "on a small phone, all three gifts show whole, and Seeds can be tapped" {
   tab.tap("Hide seeds under the caravan")
   wait_for_swing(tab)
   expect heading(tab) == "A year from now" and tab.is_visible("1 of 6 put right")
+}
+
+// Each layout where its leaf is narrowest.
+const narrow_leaves: List<(Int, Int)> = [(320, 280), (640, 280), (640, 512), (897, 700)]
+
+test "at every stop, with anything open, all that's on the leaf fits its width" {
+  set_time_limit(120s)
+  size = narrow_leaves[each(0..narrow_leaves.size)]
+
+  // One game has hints to give, and the other has gifts, tags and secrets.
+  plan = each(Plan {}, plan_of(solution()))
+  tab = open_game(plan, kept: all_changes())
+  tab.resize(size.0, size.1)
+  tab.click("Secrets")
+  for stop in all_stops() {
+    go_to(tab, stop)
+    for more in ["What she can see today", "A hint", "Another hint", "The answer"] {
+      if tab.is_visible(more) { tab.click(more) }
+    }
+
+    expect (stop, does_leaf_fit(tab)) == (stop, true)
+    :back(reach) = stop else continue
+    for chance in chances_at(reach) {
+      tab.click(pin_of(chance).name)
+      expect (chance, does_leaf_fit(tab)) == (chance, true)
+    }
+  }
 }
