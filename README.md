@@ -77,6 +77,7 @@ It's written in Stet, whose pages are experimental. It has been tried only in Ch
 These hold in any window that's at least **320 wide and 280 high**.
 
 - The leaf is clear of the picture, the ruler and the swing buttons.
+- Every clue and choice fits the leaf's width, and neither the leaf nor the page scrolls sideways.
 - On a phone on its side, **from 640 wide** and up to 512 high, the picture and all four buttons are
   in sight together, and no pins overlap. A narrower one scrolls down to its buttons.
 
@@ -151,7 +152,8 @@ her game gets saved and reaches other tabs. So these are only tested:
 - That a tab doesn't erase a save that it hasn't heard of, and that a failed save is made good.
 - That Start over leaves nothing of the last game, and that each dialog opens at its heading.
 - That with less motion no frame shows a stop on the way.
-- That the page fits its window, at 187 set sizes and 100 that are drawn at random.
+- That the page fits its window, at 187 set sizes and 100 that are drawn at random. That all
+  that's on the leaf fits its width, at every stop, where each layout's leaf is narrowest.
 - The controls, writing and reading a saved game, its surprises, and the keyboard at 390 by 760 and
   844 by 390. No test listens to the sound.
 

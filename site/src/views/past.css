@@ -1,4 +1,4 @@
-.chances { display: grid; gap: 0.4rem; margin: 0; padding: 0; list-style: none }
+.chances { display: grid; grid-template-columns: minmax(0, 1fr); gap: 0.4rem; margin: 0; padding: 0; list-style: none }
 
 li { margin: 0; border: 1px solid #e2d3b4; border-radius: 0.6rem; background: #fffdf7 }
 li:hover, li.open { border-color: #a03d20 }
@@ -10,8 +10,8 @@ li:hover, li.open { border-color: #a03d20 }
 
 .clue { padding: 0 0.65rem; font: italic 1rem/1.35 var(--font-heading) }
 
-.acts { display: flex; gap: 0.35rem; padding: 0.6rem 0.65rem 0.65rem }
-.acts button { flex: 1; gap: 0.3rem; padding-inline: 0.3rem; min-height: 2.5rem; background: #ffe9a8; border-color: #dcb858 }
+.acts { display: flex; flex-wrap: wrap; gap: 0.35rem; padding: 0.6rem 0.65rem 0.65rem }
+.acts button { flex: 1; gap: 0.3rem; padding-inline: 0.3rem; min-width: fit-content; min-height: 2.5rem; white-space: normal; background: #ffe9a8; border-color: #dcb858 }
 .acts button:hover:enabled { background: var(--gold) }
 
 .acts .blocked { position: relative; border: 1px dashed #a52a1c; background: #ece7df }
