@@ -80,6 +80,8 @@ These hold in any window that's at least **320 wide and 280 high**.
 - Every clue and choice fits the leaf's width, and neither the leaf nor the page scrolls sideways.
 - On a phone on its side, **from 640 wide** and up to 512 high, the picture and all four buttons are
   in sight together, and no pins overlap. A narrower one scrolls down to its buttons.
+- Pressing a pin, or Try it, brings that thing's name, clue and choices into sight. Where they can't
+  all fit, the choices come first. If they're in sight already, nothing scrolls.
 
 ## The rules that it keeps
 
@@ -154,6 +156,7 @@ her game gets saved and reaches other tabs. So these are only tested:
 - That with less motion no frame shows a stop on the way.
 - That the page fits its window, at 187 set sizes and 100 that are drawn at random. That all
   that's on the leaf fits its width, at every stop, where each layout's leaf is narrowest.
+- That each pin brings its thing into sight, in seven windows.
 - The controls, writing and reading a saved game, its surprises, and the keyboard at 390 by 760 and
   844 by 390. No test listens to the sound.
 

@@ -35,8 +35,8 @@ pub var refusal: Refusal? = none
 // The kept refusals that her last change freed, until she moves on from where she landed.
 pub var freed = List<Change>()
 
-// This goes up at each "Try it", so that the leaf can show her the thing that's been picked.
-pub var retries = 0
+// This goes up at each pin or "Try it", so that the leaf can show her the thing that's been picked.
+pub var picks = 0
 
 // How many hints she has asked for about each trouble. They aren't saved.
 pub var hints_given = Map<Reach, Int>()
@@ -90,9 +90,13 @@ pub fn swing_to(to: Stop) {
 pub fn try_again(change: Change) {
   back = Stop.back(change.chance.reach)
   swing_to(back)
-  if @goal != back { return }
-  @chosen = change.chance
-  @retries += 1
+  if @goal == back { pick(change.chance) }
+}
+
+// Opens a thing from outside the leaf's list, where it may be out of sight.
+pub fn pick(chance: Chance) {
+  @chosen = chance
+  @picks += 1
 }
 
 pub fn choose(chance: Chance?) { @chosen = chance }

@@ -10,13 +10,18 @@ li:hover, li.open { border-color: #a03d20 }
 
 .clue { padding: 0 0.65rem; font: italic 1rem/1.35 var(--font-heading) }
 
-.acts { display: flex; flex-wrap: wrap; gap: 0.35rem; padding: 0.6rem 0.65rem 0.65rem }
+#choices { display: grid; grid-template-columns: minmax(0, 1fr); gap: 0.6rem; margin: 0.6rem 0.65rem 0.65rem }
+
+/* Scrolling stops at a whole pixel, which could leave a sliver out of sight. */
+.thing, #choices { scroll-margin-block: 1px }
+
+.acts { display: flex; flex-wrap: wrap; gap: 0.35rem }
 .acts button { flex: 1; gap: 0.3rem; padding-inline: 0.3rem; min-width: fit-content; min-height: 2.5rem; white-space: normal; background: #ffe9a8; border-color: #dcb858 }
 .acts button:hover:enabled { background: var(--gold) }
 
 .acts .blocked { position: relative; border: 1px dashed #a52a1c; background: #ece7df }
 
 .stamp { position: absolute; inset: -0.45rem -0.2rem auto auto; display: flex; border-radius: 50%; background: #fffdf7; color: #a52a1c }
-#still-blocked { display: flex; align-items: center; gap: 0.35rem; padding: 0 0.65rem 0.6rem; font-size: 0.85rem; color: #a52a1c }
+#still-blocked { display: flex; align-items: center; gap: 0.35rem; font-size: 0.85rem; color: #a52a1c }
 
-.link { margin: 0 0.65rem 0.6rem; font-size: 0.85rem }
+.link { justify-self: start; font-size: 0.85rem }

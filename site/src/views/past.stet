@@ -9,14 +9,18 @@ import ./hints { Help }
 import ./script { headline, past_scene }
 
 pub view Past(reach: Reach) {
-  // Only "Try it" has a thing picked as she arrives. She may also press it when she's already here.
+  // A pin picks a thing while she's here, and "Try it" may have one picked as she arrives.
   task show_picked_thing {
-    restart on play.retries
+    restart on play.picks
 
     chance = play.chosen else return
     await next_draw()
+
+    // The focus would scroll further than it needs to, if the name weren't in sight by then. The
+    // choices come last, so that they show even if the name has to go.
+    Window.scroll_into_view("chance-{chance.name}")
     Window.focus("chance-{chance.name}")
-    Window.scroll_into_view("thing-{chance.name}")
+    Window.scroll_into_view("choices")
   }
 
   <p class="prose">{past_scene(reach)}</p>
@@ -34,7 +38,7 @@ view Thing(chance: Chance, number: Int) {
   live is_open = play.chosen == chance
   live act = play.plan.act(chance)
 
-  <li id="thing-{chance.name}" class.open={@is_open}>
+  <li class.open={@is_open}>
     <button
       id="chance-{chance.name}"
       class="plain thing"
@@ -58,27 +62,29 @@ view Choices(chance: Chance, current: Act?) {
   live blocked = chance.acts().filter(act => play.game.is_still_blocked(Change { chance, act }))
 
   <p class="clue">{clue(chance)}</p>
-  <div class="acts">
-    for act in chance.acts() key act {
-      change = Change { chance, act }
-      <button
-        class.blocked={@blocked.has(act)}
-        aria-label={change.describe()}
-        aria-describedby={if @blocked.has(act) { "still-blocked" } else { none }}
-        disabled={act == current}
-        on.click={play.alter(change)}
-      >
-        if act is :hide(gift) { <GiftIcon gift={gift}/>{gift.label} } else { {change.describe()} }
-        if @blocked.has(act) { <span class="stamp"><Icon name={icons.ban}/></span> }
+  <div id="choices">
+    <div class="acts">
+      for act in chance.acts() key act {
+        change = Change { chance, act }
+        <button
+          class.blocked={@blocked.has(act)}
+          aria-label={change.describe()}
+          aria-describedby={if @blocked.has(act) { "still-blocked" } else { none }}
+          disabled={act == current}
+          on.click={play.alter(change)}
+        >
+          if act is :hide(gift) { <GiftIcon gift={gift}/>{gift.label} } else { {change.describe()} }
+          if @blocked.has(act) { <span class="stamp"><Icon name={icons.ban}/></span> }
+        </button>
+      }
+    </div>
+    if not @blocked.is_empty() {
+      <p id="still-blocked"><Icon name={icons.ban}/>"Refused before, and still blocked"</p>
+    }
+    if current is not none {
+      <button class="link" on.click={play.alter(Change { chance, act: none })}>
+        "Put it back as it was"
       </button>
     }
   </div>
-  if not @blocked.is_empty() {
-    <p id="still-blocked"><Icon name={icons.ban}/>"Refused before, and still blocked"</p>
-  }
-  if current is not none {
-    <button class="link" on.click={play.alter(Change { chance, act: none })}>
-      "Put it back as it was"
-    </button>
-  }
 }

@@ -80,16 +80,16 @@ test "a pin that's pressed again brings its thing back, and scrolls nothing if t
   size = phones[each(0..phones.size)]
   tab = open_game(Plan {})
   tab.resize(size.0, size.1)
-  swing(tab, "An hour ago")
+  swing(tab, "Thirty years ago")
   for _ in 0..2 {
     scroll_to_top(tab)
     expect tab.count(css(".open")) == 0 or not shows(tab, choices, size)
-    tab.tap("Look at 3: The furled umbrella")
+    tab.tap("Look at 3: The half-built wall")
     expect shows(tab, "{name_and_clue}, {choices}", size)
   }
 
   before = tab.bounding_box(css(".open"))
-  tab.tap("Look at 3: The furled umbrella")
+  tab.tap("Look at 3: The half-built wall")
   expect tab.bounding_box(css(".open")) == before
 }
 

@@ -37,11 +37,7 @@ view PinButton(chance: Chance, number: Int) {
     style.top="{100.0 * @pin.y / height}%"
     aria-label="Look at {number}: {@pin.name}"
     aria-pressed={play.chosen == chance}
-    on.click={
-      play.choose(chance)
-      await next_draw()
-      Window.focus("chance-{chance.name}")
-    }
+    on.click={play.pick(chance)}
   >
     {number}
   </button>
