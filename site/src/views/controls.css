@@ -38,6 +38,7 @@
 
 @media (max-width: 36rem) {
   .controls { grid-template-columns: 1fr 1fr }
+  .controls button { padding-inline: 0.2rem }
   .controls button:is(:first-child, :last-child) { order: -1 }
   .ruler { gap: 1px; grid-template-columns: repeat(6, 1fr) 1.7fr repeat(6, 1fr) }
   .mark { font-size: 0.7rem; line-height: 1.15; white-space: normal; word-spacing: 100vw }
