@@ -1,9 +1,12 @@
 // Another window never costs her a change without her being told.
 import json
-import test_tabs { BrowserTab, css, wait }
-import ./helpers { cross_out, heading, open_page, swing, tamper }
+import test_tabs { BrowserTab, css, open_blank_tab, wait }
+import ./helpers { cross_out, go_to, heading, open_page, swing, tamper }
 import ./rules/bookmark { Bookmark }
-import ./rules/helpers as rules { hide, plan_of }
+import ./rules/helpers as rules { hide, plan_of, take_back }
+import ./rules/plan { Change }
+import ./rules/timeline { Timeline }
+import ./views/clues { pin_of }
 
 with test_tabs
 
@@ -75,4 +78,81 @@ test "undoing her change later in another window, or starting over there, brings
   for tab in [first, second] {
     expect tab.is_visible("0 of 6 put right") and not notices(tab).has(notice)
   }
+}
+
+// When the other window's save lands: unheard before she asks, just after hers and made without
+// knowing of it, or later and made from it.
+type Timing = missed | at_once | later
+
+const asks: List<Change> = [
+  hide(:savings, :bottom_sack),
+  hide(:seeds, :umbrella),
+  take_back(:umbrella),
+]
+
+// The other window saves a height, a refusal, another thing's change, each of two changes to the
+// umbrella, or a new game.
+const other_plays: List<List<Text>> = [
+  ["A week from now", "Pump higher"],
+  ["An hour ago", "The garden gate", "Shut the gate"],
+  ["A week ago", "The bottom flour sack", "Hide seeds in the bottom flour sack"],
+  ["An hour ago", "The furled umbrella", "Hide savings in Mr Finch's umbrella"],
+  ["An hour ago", "The furled umbrella", "Put it back as it was"],
+  ["Notebook", "Start over", "Undo it all"],
+]
+
+// The window has a browser of its own, so it hears only of the saves that the test hands it.
+fn open_window(browser: Str, save: Str) -> BrowserTab {
+  tab = open_blank_tab(browser: browser)
+  tab.set_reduced_motion(true)
+  tab.store(:local, "bookmark", save)
+  tab.visit("/")
+  tab.set_frame_rate(2)
+  tab
+}
+
+fn play_elsewhere(from: Str, buttons: [Text]) -> Text {
+  tab = open_window("other", from)
+  for button in buttons {
+    // There's nothing to put back if she has just done that herself.
+    if tab.is_visible(button) { swing(tab, button) }
+  }
+
+  saved(tab)
+}
+
+test "however two windows' saves fall, her change stands, is knowingly undone, or she's told" {
+  set_time_limit(120s)
+  (change, timing) = (asks[each(0..asks.size)], Timing.all[each(0..Timing.all.size)])
+  buttons = other_plays[each(0..other_plays.size)]
+  start = json.encode(Bookmark { plan: plan_of([hide(:letter, :umbrella)]), highest: :week })
+  tab = open_window("hers", start)
+  go_to(tab, :back(change.chance.reach))
+  tab.click("Notebook")
+  if change.act is not none {
+    tab.press("escape")
+    tab.click(pin_of(change.chance).name)
+  }
+
+  if timing == :missed {
+    tab.store(:local, "bookmark", play_elsewhere(start, buttons), is_heard: false)
+  }
+
+  tab.click(if change.act is none { css(".cross-out") } else { change.describe() })
+  if timing != :missed {
+    from = if timing == :later { saved(tab) } else { start }
+    tab.store(:local, "bookmark", play_elsewhere(from, buttons))
+  }
+
+  wait(1s)
+  bookmark = json.decode<Bookmark>(saved(tab))
+  stands = bookmark.plan.act(change.chance) == change.act
+  was_undone = timing == :later or (timing == :at_once and buttons.has("Start over"))
+  if stands or was_undone {
+    expect not notices(tab).has(notice)
+  } else {
+    expect notices(tab) == [notice]
+  }
+
+  expect Timeline.of(bookmark.plan) is not none
 }
