@@ -72,6 +72,23 @@ It's written in Stet, whose pages are experimental. It has been tried only in Ch
 - A crossed-out gift leaves Secrets, and its trail goes. A crossed-out change isn't kept as a
   refusal, and can be made again.
 
+## Two windows
+
+- **Another window never costs her a change without her being told.** Two saves at one moment can't
+  always both be kept. Either her change stands in the saved game, or the window where she asked for
+  it says, "The game moved on in another window, so your last change wasn't kept."
+- That notice stays until it's dismissed or she next asks for a change, and no "Accepted" is left
+  beside it.
+- Undoing or swapping a change later in another window brings no notice. Nor does starting over
+  there, even at the same moment.
+- A tab that has missed another's save takes it up at her next move or stop, or when the notebook is
+  opened. It drops a move to a height that the other hasn't reached. It also drops a change that she
+  asks for or crosses out then, with the notice, unless the other has made that very change.
+- Only a change gets the notice. A height, a kept refusal or a surprise can still be lost to a save
+  at the same moment.
+- To tell an undoing from a save that never knew of the change, the saved game counts how often it
+  has been started over and each thing altered since. One that has no counts opens whole.
+
 ## Fitting the window
 
 These hold in any window that's at least **320 wide and 280 high**.
@@ -120,6 +137,10 @@ in `site/src/rules`, and not about the page that uses them.
   other changes, her kept refusals and her height stay the same.
 - **Secrets and the trails agree.** A gift is counted as hidden from the time that she hid it until
   just before its trail says that it's found. That each gift has the right trail is only tested.
+- **A lost change can be told from an undone one.** If two windows play on from one save and hers is
+  written over, her change counts as lost just when the other's game doesn't have it. No save that
+  follows from hers makes it count as lost, and nor does Start over, unless a count has been edited
+  to the largest number there is. Showing the notice is only tested.
 - **Start over waits for her yes.** This rests on Stet's experimental model of a page.
 
 The proofs don't cover what each event and change does to the street, or whether a trouble counts as
@@ -152,7 +173,10 @@ her game gets saved and reaches other tabs. So these are only tested:
 - That a change leaves alone all that came before it, and that accepted changes can always be undone
   in reverse order.
 - That a tab doesn't erase a save that it hasn't heard of, and that a failed save is made good.
-- That Start over leaves nothing of the last game, and that each dialog opens at its heading.
+- That she's told of a lost change, and of nothing else, in 54 meetings of a change and another
+  window's save. The tests hand each save over, so no real race is run.
+- That Start over leaves nothing of the last game but the count of restarts, and that each dialog
+  opens at its heading.
 - That with less motion no frame shows a stop on the way.
 - That the page fits its window, at 187 set sizes and 100 that are drawn at random. That all
   that's on the leaf fits its width, at every stop, where each layout's leaf is narrowest.
@@ -173,9 +197,6 @@ If you move or recolor a sight or a gift, or change a wash over the picture, upd
   browser. After a reload, or when another tab plays on or has a new refusal to keep, the swing is
   at rest and the hints are hidden again. A saved game that can't be read, or that would show today,
   starts afresh. The Notebook has **Start over**.
-- A tab that has missed another's save takes it up at her next move or stop, or when the notebook is
-  opened. It drops a change that she asks for or crosses out then, or a move to a height that the
-  other hasn't reached.
 - The bottom sack and the library book are soon taken indoors, so their gifts then glow through the
   bakery's window and the cottage's attic.
 - If a save fails, a notice says so, and it's tried again at each swing. If another tab saves

@@ -45,6 +45,9 @@ main { display: grid; grid-template-columns: minmax(0, 1fr) var(--leaf-width); g
   .toasts { --toasts-inset: 0.5rem auto auto 50%; translate: -50% }
 }
 
+/* play.stet waits for toasts that have no button of their own, so that it can take them down. */
+.toast button:empty { display: none }
+
 /* The leaf of the storybook takes its height from the picture, and scrolls. */
 .leaf {
   contain: size;

@@ -8,6 +8,7 @@ import ./rules/game { Verdict }
 import ./rules/history { street_at }
 import ./rules/plan { Chance, Change }
 import ./rules/prospects { is_rescued, surprises }
+import ./rules/receipt { Receipt }
 import ./rules/secrets { secrets_at }
 import ./rules/swing { Stop }
 import ./rules/timeline { Refusal, Timeline, first_today }
@@ -20,6 +21,9 @@ pub var game = @bookmark.value.resume()
 
 // The surprises that she has seen, whether or not their causes still stand.
 pub var seen = @bookmark.value.surprises_seen()
+
+// Her changes from this window that still stand, which another window's save could yet erase.
+var receipts = Map<Chance, Receipt>()
 
 // She keeps swinging until she gets here.
 pub var goal = Stop.rest
@@ -106,31 +110,40 @@ pub fn show_secrets(is_on: Bool) { @shows_secrets = is_on }
 pub fn give_hint(reach: Reach) { @hints_given.get_or_insert(reach, 0) += 1 }
 
 pub fn alter(change: Change) {
-  if catch_up() or @is_moving { return }
+  if not ask_for(change) or @is_moving { return }
   earlier = copy @game.timeline
-  answer(@game.alter(change), change.chance.reach, earlier)
+  answer(@game.alter(change), change.chance, earlier)
 }
 
 // Returns whether the change has gone.
 pub fn cross_out(chance: Chance) -> Bool {
-  if catch_up() { return false }
+  if not ask_for(Change { chance, act: none }) { return false }
   earlier = copy @game.timeline
   verdict = @game.cross_out(chance)
 
   // She's at the back of a new swing, so any flight that she was on is over.
   if verdict is :accepted { fly.stop() }
-  answer(verdict, chance.reach, earlier)
+  answer(verdict, chance, earlier)
   verdict is :accepted
 }
 
+// Returns false if this window had missed a save, which drops the change.
+fn ask_for(change: Change) -> Bool {
+  tell_of_loss.stop()
+  if not catch_up() { return true }
+  if @plan.act(change.chance) != change.act { tell_of_loss() }
+  false
+}
+
 // An accepted change sends her forward, to see what came of it.
-fn answer(verdict: Verdict, reach: Reach, earlier: Timeline) {
+fn answer(verdict: Verdict, chance: Chance, earlier: Timeline) {
   match verdict {
     :accepted => {
+      @receipts[chance] = Receipt.of(@bookmark.value.next(@game), chance)
+      tell_of_acceptance()
       save()
       chimes.accept()
-      toasts.show("Accepted. Today looks exactly the same.", kind: :success, duration: 3s)
-      swing_to(:front(reach))
+      swing_to(:front(chance.reach))
       @freed = @game.freed_since(earlier)
     }
     :refused(refused) => {
@@ -140,6 +153,22 @@ fn answer(verdict: Verdict, reach: Reach, earlier: Timeline) {
     }
     :out_of_reach => {}
   }
+}
+
+// Only a toast that's waited for can be taken down, by stopping its action.
+action tell_of_acceptance() {
+  restart if running
+
+  words = "Accepted. Today looks exactly the same."
+  _ = await toasts.show_with_button(words, "", kind: :success, duration: 3s)
+}
+
+action tell_of_loss() {
+  restart if running
+
+  tell_of_acceptance.stop()
+  words = "The game moved on in another window, so your last change wasn't kept."
+  _ = await toasts.show_with_button(words, "", kind: :warning, duration: 0s)
 }
 
 pub fn dismiss_refusal() { @refusal = none }
@@ -187,7 +216,7 @@ fn take_off() {
 }
 
 pub fn start_over() {
-  @bookmark.set(Bookmark {})
+  @bookmark.set(@bookmark.value.started_over())
   resume()
 }
 
@@ -201,7 +230,7 @@ pub fn catch_up() -> Bool {
 
 fn save() {
   if catch_up() { return }
-  latest = Bookmark.of(@game, seen: @seen)
+  latest = @bookmark.value.next(@game, seen: @seen)
   if latest == @bookmark.value and not @bookmark.has_failed { return }
 
   // Unlike `set`, this won't erase another tab's save after one of this tab's has failed.
@@ -221,5 +250,16 @@ fn resume() {
   @hints_given.clear()
 
   // A game with no height has been started over, in this tab or another.
-  if @game.swing.highest is none { @shows_secrets = false }
+  if @game.swing.highest is none {
+    @shows_secrets = false
+    @receipts.clear()
+  }
+
+  for chance, receipt in replace(edit @receipts, Map()) {
+    match receipt.fate(@bookmark.value) {
+      :stands => @receipts[chance] = Receipt.of(@bookmark.value, chance)
+      :replaced => {}
+      :lost => tell_of_loss()
+    }
+  }
 }

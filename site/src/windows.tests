@@ -1,10 +1,10 @@
 // Another window never costs her a change without her being told.
 import json
 import test_tabs { BrowserTab, css, open_blank_tab, wait }
-import ./helpers { cross_out, go_to, heading, open_page, swing, tamper }
+import ./helpers { cross_out, go_to, heading, make_change, open_game, open_page, swing, tamper }
 import ./rules/bookmark { Bookmark }
-import ./rules/helpers as rules { hide, plan_of, take_back }
-import ./rules/plan { Change }
+import ./rules/helpers as rules { deed, hide, plan_of, take_back }
+import ./rules/plan { Change, Plan }
 import ./rules/timeline { Timeline }
 import ./views/clues { pin_of }
 
@@ -13,7 +13,8 @@ with test_tabs
 const notice = "The game moved on in another window, so your last change wasn't kept."
 const accepted = "Accepted. Today looks exactly the same."
 
-fn notices(tab: BrowserTab) -> List<Text> { tab.texts(css(".toast > span")) }
+// All but those of surprises.
+fn notices(tab: BrowserTab) -> List<Text> { tab.texts(css(".toast:not([data-kind=info]) > span")) }
 
 fn saved(tab: BrowserTab) -> Text {
   tab.stored(:local, "bookmark") else panic("nothing is saved")
@@ -155,4 +156,53 @@ test "however two windows' saves fall, her change stands, is knowingly undone, o
   }
 
   expect Timeline.of(bookmark.plan) is not none
+}
+
+// She has hidden the letter, and a save that never knew of it has landed.
+fn open_overwritten_game() -> BrowserTab {
+  tab = open_game(Plan {})
+  start = saved(tab)
+  hide_letter(tab)
+  tab.store(:local, "bookmark", start)
+  wait(1s)
+  expect notices(tab) == [notice]
+  tab
+}
+
+test "once it's dismissed, the notice doesn't come back with the other window's next save" {
+  tab = open_overwritten_game()
+  tab.click("Dismiss")
+  tab.store(:local, "bookmark", play_elsewhere(saved(tab), [
+    "Swing back", "The garden gate", "Shut the gate",
+  ]))
+  wait(1s)
+  expect notices(tab).is_empty()
+}
+
+test "the notice goes when she asks for a change, even one that's refused" {
+  tab = open_overwritten_game()
+  make_change(tab, deed(:gate))
+  expect notices(tab).is_empty()
+}
+
+test "a window that slept through Start over and a new game's play brings no notice" {
+  set_time_limit(120s)
+  tab = open_game(Plan {})
+  hide_letter(tab)
+  new_game = play_elsewhere(saved(tab), ["Notebook", "Start over", "Undo it all", "Pump higher"])
+  tab.store(:local, "bookmark", new_game, is_heard: false)
+  swing(tab, "Swing back")
+  expect tab.is_visible("0 of 6 put right") and not notices(tab).has(notice)
+}
+
+test "a save that can't be read, or that would show today, brings no notice" {
+  (text, score) = each(
+    ("torn", "1 of 6 put right"),
+    (`{"plan":{"acts":[["gate","do_deed"]]},"highest":"week"}`, "0 of 6 put right"),
+  )
+  tab = open_game(Plan {})
+  hide_letter(tab)
+  tab.store(:local, "bookmark", text)
+  wait(5s)
+  expect tab.is_visible(score) and notices(tab).is_empty()
 }

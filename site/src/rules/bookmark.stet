@@ -2,7 +2,7 @@
 import json { Json }
 import ./calendar { Reach }
 import ./game { Game, is_left_to_try }
-import ./plan { Change, Plan }
+import ./plan { Chance, Change, Plan }
 import ./prospects { surprises }
 import ./street { Sight }
 import ./timeline { Timeline, keeps_today }
@@ -12,6 +12,10 @@ pub data Bookmark {
   highest: Reach? = none,
   seen: List<Sight> = [],
   kept: List<Change> = [],
+  // How often the game has been started over, and each thing altered since. These tell a save that
+  // undoes a change from one that never knew of it.
+  restarts: Int = 0,
+  alterations: Map<Chance, Int> = Map(),
 }
 
 pub Bookmark is Json
@@ -22,6 +26,47 @@ pub fn Bookmark.of(game: Game, seen: [Sight] = []) -> Bookmark {
 
   Bookmark { plan: game.timeline.plan, highest: game.swing.highest, seen, kept: game.kept.keys() }
 }
+
+// The save of a game that has been played on from this one.
+pub fn Bookmark.next(self, game: Game, seen: [Sight] = []) -> Bookmark {
+  claim identical(result.plan, game.timeline.plan) and result.highest == game.swing.highest
+  claim every change: Change { result.kept.has(change) == game.kept.has(change) }
+  claim result.restarts == @restarts
+  claim every chance: Chance {
+    result.times_altered(chance)
+      == if result.plan.act(chance) == @plan.act(chance) {
+        @times_altered(chance)
+      } else {
+        one_more(@times_altered(chance))
+      }
+  }
+
+  latest = Bookmark.of(game, seen: seen)
+  var alterations = copy @alterations
+  for at, chance in Chance.all {
+    invariant every other: Chance {
+      alterations.get(other)
+        == if Int(other) < at and latest.plan.act(other) != @plan.act(other) {
+          one_more(@times_altered(other))
+        } else {
+          @alterations.get(other)
+        }
+    }
+
+    if latest.plan.act(chance) != @plan.act(chance) {
+      alterations[chance] = one_more(@times_altered(chance))
+    }
+  }
+
+  Bookmark { ..latest, restarts: @restarts, alterations }
+}
+
+pub fn Bookmark.started_over(self) -> Bookmark { Bookmark { restarts: one_more(@restarts) } }
+
+pub fn Bookmark.times_altered(self, chance: Chance) -> Int { @alterations.get(chance) else 0 }
+
+// An edited save can have a count that's too high to go up, and she can still play on from it.
+fn one_more(count: Int) -> Int { count.checked_add(1) else count }
 
 // A bookmark may have been edited, so its changes are put to the same test as any others. If they
 // fail it, the street starts afresh.

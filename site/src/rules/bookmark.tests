@@ -48,3 +48,23 @@ test "a game that was saved before refusals were kept opens whole" {
 test "any bookmark reads back as it was saved" (bookmark: Bookmark) {
   expect json.decode<Bookmark>(json.encode(bookmark)) == bookmark
 }
+
+test "a game that was saved before alterations were counted opens whole" {
+  saved = json.decode<Bookmark>(
+    `{"plan":{"acts":[["van","do_deed"]]},"highest":"thirty_years","seen":["kite"],`
+      + `"kept":[{"chance":"gate","act":"do_deed"}]}`
+  )
+  expect saved.next(saved.resume(), seen: saved.surprises_seen()) == Bookmark {
+    plan: plan_of([deed(:van)]),
+    highest: :thirty_years,
+    seen: [:kite],
+    kept: [deed(:gate)],
+  }
+}
+
+test "she can play on, and start over, whatever the counts have been edited to" (count: Int) {
+  saved = Bookmark { restarts: count, alterations: Map.of([Chance.van], chance => (chance, count)) }
+  plan = plan_of([deed(:van)])
+  expect saved.next(Bookmark { plan }.resume()).plan == plan
+  expect saved.started_over().alterations.is_empty()
+}

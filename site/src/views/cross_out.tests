@@ -194,7 +194,9 @@ test "in mid-air it's saved at once, and whatever she presses next, the swing go
   }
 
   for name in ["Notebook", cross_out_letter, button] { tab.click(name) }
-  expect tab.stored(:local, "bookmark") == json.encode(Bookmark { highest: :sixty_years })
+  alterations = Map.of([Chance.clock, :umbrella], chance => (chance, 1))
+  expect tab.stored(:local, "bookmark")
+    == json.encode(Bookmark { highest: :sixty_years, alterations })
   wait_for_swing(tab)
   expect heading(tab) == title
   make_change(tab, hide(:letter, :umbrella))

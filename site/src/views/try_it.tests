@@ -63,7 +63,7 @@ test "once she moves on only the notebook offers it, in every tab, until it's bl
   }
 
   for button in ["Notebook", "Start over", "Undo it all"] { tab.click(button) }
-  expect tab.stored(:local, "bookmark") == json.encode(Bookmark {})
+  expect tab.stored(:local, "bookmark") == json.encode(Bookmark { restarts: 1 })
   expect in_notebook(tab, ".kept").is_empty() and in_notebook(second, ".kept").is_empty()
 }
 
