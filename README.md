@@ -78,7 +78,7 @@ It's written in Stet, whose pages are experimental. It has been tried only in Ch
   always both be kept. Either her change stands in the saved game, or the window where she asked for
   it says, "The game moved on in another window, so your last change wasn't kept."
 - That notice stays until it's dismissed or she next asks for a change, and no "Accepted" is left
-  beside it.
+  beside it. Where it lies over the leaf, the leaf can scroll clear of it.
 - Undoing or swapping a change later in another window brings no notice. Nor does starting over
   there, even at the same moment.
 - A tab that has missed another's save takes it up at her next move or stop, or when the notebook is

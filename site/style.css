@@ -48,6 +48,17 @@ main { display: grid; grid-template-columns: minmax(0, 1fr) var(--leaf-width); g
 /* play.stet waits for toasts that have no button of their own, so that it can take them down. */
 .toast button:empty { display: none }
 
+/* The notice of a lost change stays, so it's no wider than the leaf, which can scroll clear of it. */
+.toasts:has([data-kind="warning"]) { max-width: 14.5rem }
+
+@media (max-width: 71.99rem), (max-height: 32rem) {
+  :root:has(.toast[data-kind="warning"]) {
+    &, .leaf { scroll-padding-bottom: 7rem }
+    .leaf { padding-bottom: 7rem }
+    .toasts { --toasts-inset: auto 0.6rem 0.5rem auto }
+  }
+}
+
 /* The leaf of the storybook takes its height from the picture, and scrolls. */
 .leaf {
   contain: size;

@@ -1,7 +1,9 @@
 // Another window never costs her a change without her being told.
 import json
 import test_tabs { BrowserTab, css, open_blank_tab, wait }
-import ./helpers { cross_out, go_to, heading, make_change, open_game, open_page, swing, tamper }
+import ./helpers {
+  cross_out, go_to, heading, is_in_sight, make_change, open_game, open_page, swing, tamper,
+}
 import ./rules/bookmark { Bookmark }
 import ./rules/helpers as rules { deed, hide, plan_of, take_back }
 import ./rules/plan { Change, Plan }
@@ -205,4 +207,22 @@ test "a save that can't be read, or that would show today, brings no notice" {
   tab.store(:local, "bookmark", text)
   wait(5s)
   expect tab.is_visible(score) and notices(tab).is_empty()
+}
+
+test "while the notice stays, it covers no swing button, and nothing that she scrolls to" {
+  set_time_limit(120s)
+  size = each((320, 280), (390, 760), (640, 280), (640, 400), (844, 390), (900, 700), (1280, 600))
+  tab = open_overwritten_game()
+  tab.resize(size.0, size.1)
+  swing(tab, "Thirty years ago")
+  toast = tab.bounding_box(css(".toast"))
+  expect is_in_sight(tab, css(".toast"), size)
+  tab.click("Look at 4: The bank of the brook")
+  for box in tab.bounding_boxes(css(".acts button, .page > header > *, .controls button")) {
+    expect not box.overlaps(toast)
+  }
+
+  tab.scroll_by(css(".open .thing"), 0, 2000)
+  hint = tab.bounding_box("A hint")
+  expect hint.y + hint.height <= toast.y or hint.y >= toast.y + toast.height
 }
