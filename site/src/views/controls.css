@@ -1,5 +1,5 @@
 .controls { display: grid; grid-template-columns: repeat(4, 1fr); gap: 0.5rem }
-.controls button { min-height: 2.9rem; font-size: 1rem; white-space: normal }
+.controls button { min-height: 2.9rem; padding-inline: 0.2rem; font-size: 1rem; white-space: normal }
 .controls button:not(.primary) { background: #2b3250; border-color: #454e75; color: var(--paper) }
 .controls button:not(.primary):hover:enabled { background: #394268 }
 .controls .primary { background: var(--gold); border-color: var(--gold); color: #3a2a0c }
@@ -38,17 +38,17 @@
 
 @media (max-width: 36rem) {
   .controls { grid-template-columns: 1fr 1fr }
-  .controls button { padding-inline: 0.2rem }
   .controls button:is(:first-child, :last-child) { order: -1 }
   .ruler { gap: 1px; grid-template-columns: repeat(6, 1fr) 1.7fr repeat(6, 1fr) }
   .mark { font-size: 0.7rem; line-height: 1.15; white-space: normal; word-spacing: 100vw }
   .mark:is(.troubled, .rescued)::after { inset: -0.5rem auto auto calc(50% - 0.42rem); width: 0.84rem; font-size: 0.55rem; line-height: 0.84rem }
 }
 
+/* Beside the leaf, there may be no room for four equal buttons. */
 @media (min-width: 36.01rem) {
   @container (max-width: 36rem) {
     .controls { grid-template-columns: repeat(4, auto); gap: 0.25rem }
-    .controls button { padding-inline: 0.2rem; font-size: 0.9rem }
+    .controls button { font-size: 0.9rem }
   }
 }
 
