@@ -64,9 +64,12 @@ class Page:
             time.sleep(0.05)
         self.run(TWO_FRAMES)
 
-    def open_new_game(self, motion):
+    def set_motion(self, motion):
         self.send("Emulation.setEmulatedMedia",
                   features=[{"name": "prefers-reduced-motion", "value": motion}])
+        self.run(TWO_FRAMES)
+
+    def open_new_game(self):
         self.send("Storage.clearDataForOrigin", origin=self.address, storageTypes="all")
         self.send("Page.navigate", url=self.address)
         self.wait_until("!window.restored && document.querySelector('.leaf')")
@@ -90,12 +93,37 @@ class Page:
         self.wait_until(f"{CANVASES}.every(canvas => restored.has(canvas))")
 
 
+HIDE_LETTER = ["Swing back", "The furled umbrella", "Hide a letter in Mr Finch's umbrella"]
+
+# Each screen that has canvases of its own, the presses that lead to it, and how many the page has.
+SCREENS = [
+    ("the past", ["Swing back"], 1),
+    ("a refusal", ["Swing back", "The garden gate", "Shut the gate"], 3),
+    ("the future", HIDE_LETTER, 2),
+    ("a trail", HIDE_LETTER + ["Notebook", "Trail"], 4),
+]
+
+
 def check(page):
-    page.open_new_game("reduce")
-    page.press("Swing back")
-    before = page.pictures()
-    page.restart_graphics()
-    assert all(before) and page.pictures() == before, "the street isn't as it was"
+    faults = []
+    for motion in ["reduce", "no-preference"]:
+        for screen, presses, count in SCREENS:
+            # The way there is much quicker with less motion.
+            page.set_motion("reduce")
+            page.open_new_game()
+            for name in presses:
+                page.press(name)
+            page.set_motion(motion)
+            before = page.pictures()
+            assert len(set(before)) == count and all(before), f"{screen} wasn't painted at first"
+            page.restart_graphics()
+            for i, picture in enumerate(page.pictures()):
+                # With full motion the street has weather, so no two of its frames are the same.
+                is_moving = i == 0 and motion != "reduce"
+                if not (picture if is_moving else picture == before[i]):
+                    faults.append(f"canvas {i} of {screen} isn't as it was (motion: {motion})")
+    if faults:
+        sys.exit("\n".join(faults))
 
 
 def main():
