@@ -16,7 +16,7 @@ It's written in Stet, whose pages are experimental. It has been tried only in Ch
 
     stet run --watch                 # serves it at http://127.0.0.1:8080
     stet prove --thorough
-    stet test --thorough --scripts   # the page tests need Chromium
+    stet test --thorough --scripts   # this needs Chromium and Python
     stet release                     # writes the site to site/dist
 
 ## The rules of the game
@@ -177,6 +177,8 @@ her game gets saved and reaches other tabs. So these are only tested:
   window's save. The tests hand each save over, so no real race is run.
 - That Start over leaves nothing of the last game but the count of restarts, and that each dialog
   opens at its heading.
+- That every canvas is painted again after Chromium's graphics process is ended. That's the script
+  `test/graphics_restart.py`.
 - That with less motion no frame shows a stop on the way.
 - That the page fits its window, at 187 set sizes and 100 that are drawn at random. That all
   that's on the leaf fits its width, at every stop, where each layout's leaf is narrowest.
@@ -203,6 +205,8 @@ If you move or recolor a sight or a gift, or change a wash over the picture, upd
   meanwhile, that tab's game is the one that's kept, and this one plays on unsaved until a reload.
 - If the device asks for less motion, only the stop that she's going to is painted, and the weather
   stands still.
+- If the browser restarts its graphics, every picture and close-up is painted as it was within a
+  second of being restored, with no press.
 - On a phone, the score shows, no pins overlap and no notice covers Notebook.
 
 ## The code

@@ -10,6 +10,9 @@ import ../rules/world { Secret }
 import ./clues { pin_of }
 import ./words { title_of }
 
+// This goes up when the browser restarts its graphics, which wipes the canvas.
+var wipes = 0
+
 pub view Stage() {
   <div class="stage">
     <canvas
@@ -45,7 +48,8 @@ view PinButton(chance: Chance, number: Int) {
 
 fn animate(canvas: HTMLCanvasElement) {
   pen = Pen { context: canvas.get_context("2d") else return }
-  var painted: (Pose, Street, List<Secret>, F64)? = none
+  canvas.on_contextrestored(_ => @wipes += 1)
+  var painted: (Pose, Street, List<Secret>, F64, Int)? = none
   loop {
     now = await Window.next_frame()
     seconds = if play.prefers_stillness() { 0.0 } else { now / 1000.0 }
@@ -53,7 +57,7 @@ fn animate(canvas: HTMLCanvasElement) {
     far_street = if pose.near == play.stop { play.scene } else { play.last_scene }
 
     // For someone who prefers less motion, most frames are the same as the one before.
-    frame = (pose, far_street, play.secrets, seconds)
+    frame = (pose, far_street, play.secrets, seconds, @wipes)
     if painted == frame { continue }
     paint_picture(pen, pose, play.today, far_street, seconds)
     for secret in play.secrets { paint_secret(pen, play.scene, secret) }
