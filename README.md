@@ -139,8 +139,8 @@ in `site/src/rules`, and not about the page that uses them.
   just before its trail says that it's found. That each gift has the right trail is only tested.
 - **A lost change can be told from an undone one.** If two windows play on from one save and hers is
   written over, her change counts as lost just when the other's game doesn't have it. No save that
-  follows from hers makes it count as lost, and nor does Start over, unless a count has been edited
-  to the largest number there is. Showing the notice is only tested.
+  follows from hers makes it count as lost, even a Start over, unless a count has been edited to the
+  largest number there is. That the page makes this check, and shows the notice, is only tested.
 - **Start over waits for her yes.** This rests on Stet's experimental model of a page.
 
 The proofs don't cover what each event and change does to the street, or whether a trouble counts as
@@ -178,7 +178,7 @@ her game gets saved and reaches other tabs. So these are only tested:
 - That Start over leaves nothing of the last game but the count of restarts, and that each dialog
   opens at its heading.
 - That every canvas is painted again after Chromium's graphics process is ended. That's the script
-  `test/graphics_restart.py`.
+  `test/graphics_restart.py`, which allows two frames and doesn't time them.
 - That with less motion no frame shows a stop on the way.
 - That the page fits its window, at 187 set sizes and 100 that are drawn at random. That all
   that's on the leaf fits its width, at every stop, where each layout's leaf is narrowest.

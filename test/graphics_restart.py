@@ -34,7 +34,8 @@ class Page:
     def __init__(self, chromium, address):
         self.chromium, self.address, self.session, self.unread = chromium, address, None, b""
         target = self.send("Target.createTarget", url="about:blank")["targetId"]
-        self.session = self.send("Target.attachToTarget", targetId=target, flatten=True)["sessionId"]
+        attached = self.send("Target.attachToTarget", targetId=target, flatten=True)
+        self.session = attached["sessionId"]
         self.send("Emulation.setDeviceMetricsOverride",
                   width=390, height=760, deviceScaleFactor=1, mobile=False)
 
@@ -54,7 +55,8 @@ class Page:
                 return reply["result"]
 
     def run(self, code):
-        reply = self.send("Runtime.evaluate", expression=code, returnByValue=True, awaitPromise=True)
+        reply = self.send("Runtime.evaluate", expression=code,
+                          returnByValue=True, awaitPromise=True)
         return reply["result"].get("value")
 
     def wait_until(self, condition):
