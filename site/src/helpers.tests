@@ -1,28 +1,41 @@
+// What the page tests share. A "tab" is one open copy of the page, and a "window" is only a size.
 import json
-import test_tabs { BrowserTab, becomes_true, css, open_blank_tab, open_tab }
+import test_tabs { BrowserTab, TestColor, becomes_true, css, open_blank_tab, open_tab }
+import ./paint/pen { width }
 import ./rules/bookmark { Bookmark }
-import ./rules/plan { Chance, Change, Plan }
+import ./rules/plan { Chance, Change, Plan, chances_at }
 import ./rules/swing { Stop }
 import ./views/clues { pin_of }
 import ./views/words { title_of }
 
-// Few frames are drawn, which makes the swings quick to test.
+// Opens whatever game the browser has saved. Few frames are drawn, which makes the swings quick to
+// test. Tabs share their saves unless they name different browsers.
 pub fn open_page(browser: Str = "main") -> BrowserTab {
   tab = open_tab("/", browser: browser)
   tab.set_frame_rate(2)
   tab
 }
 
-// A game with these changes, in which she has been as high as the swing goes. It asks for less
-// motion, so that the picture stands still.
-pub fn open_game(plan: Plan, kept: [Change] = []) -> BrowserTab {
-  tab = open_blank_tab()
+// Opens a saved game's text. It asks for less motion, so that the picture stands still.
+pub fn open_save(text: Str, browser: Str = "main") -> BrowserTab {
+  tab = open_blank_tab(browser: browser)
   tab.set_reduced_motion(true)
-  tab.store(:local, "bookmark", json.encode(Bookmark { plan, highest: :sixty_years, kept }))
+  tab.store(:local, "bookmark", text)
   tab.visit("/")
   tab.set_frame_rate(2)
   tab
 }
+
+// Opens a game with these changes, in which she has been as high as the swing goes.
+pub fn open_game(plan: Plan, kept: [Change] = []) -> BrowserTab {
+  open_save(json.encode(Bookmark { plan, highest: :sixty_years, kept }))
+}
+
+pub fn saved_text(tab: BrowserTab) -> Text {
+  tab.stored(:local, "bookmark") else panic("nothing is saved")
+}
+
+pub fn saved_game(tab: BrowserTab) -> Bookmark { json.decode<Bookmark>(saved_text(tab)) }
 
 pub fn wait_for_swing(tab: BrowserTab) {
   expect becomes_true(60s, () => tab.count(css(".leaf[aria-busy=true]")) == 0)
@@ -53,6 +66,12 @@ pub fn make_change(tab: BrowserTab, change: Change) {
   tamper(tab, pin_of(change.chance).name, button)
 }
 
+// Saves Biscuit. Unlike `make_change`, this works before she has reached any height.
+pub fn hide_letter(tab: BrowserTab) {
+  swing(tab, "Swing back")
+  tamper(tab, "The furled umbrella", "Hide a letter in Mr Finch's umbrella")
+}
+
 // Asks for a change that has to be refused, and shuts the refusal.
 pub fn be_refused(tab: BrowserTab, change: Change) {
   make_change(tab, change)
@@ -73,12 +92,33 @@ pub fn cross_out(tab: BrowserTab, chance: Chance) {
   swing(tab, css("#standing-{chance.name} button", text: "Cross it out"))
 }
 
+pub const start_over_presses: List<Text> = ["Notebook", "Start over", "Undo it all"]
+
+pub fn press_start_over(tab: BrowserTab) {
+  for button in start_over_presses { tab.click(button) }
+}
+
 // The notebook has to be open.
 pub fn open_trail(tab: BrowserTab, chance: Chance) {
   tab.click(css("#standing-{chance.name} [aria-expanded]"))
 }
 
 pub fn outlook(tab: BrowserTab) -> Text { tab.texts(css(".outlook h3")).join("|") }
+
+// The label of a thing's pin.
+pub fn pin_for(chance: Chance) -> Text {
+  index = chances_at(chance.reach).find(chance) else panic("a thing isn't at its own time")
+  "Look at {index + 1}: {pin_of(chance).name}"
+}
+
+// How many of the window's pixels there are to each of the painter's.
+pub fn picture_scale(tab: BrowserTab) -> F64 { tab.bounding_box(css("#street")).width / width }
+
+// The colors at some points of the picture, which are given as the painter gives them.
+pub fn colors(tab: BrowserTab, points: [(F64, F64)]) -> List<TestColor> {
+  scale = picture_scale(tab)
+  points.map(((x, y)) => tab.color_at(css("#street"), x * scale, y * scale))
+}
 
 // A phone that's upright, and one that's on its side.
 pub const phones: List<(Int, Int)> = [(390, 760), (844, 390)]

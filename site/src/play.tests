@@ -1,7 +1,8 @@
 import json
 import test_tabs { BrowserTab, css, open_tab, wait }
 import ./helpers {
-  heading, make_change, open_game, open_page, outlook, swing, tamper, wait_for_swing,
+  heading, hide_letter, in_notebook, make_change, open_game, open_page, outlook, press_start_over,
+  saved_game, saved_text, swing, tamper, wait_for_swing,
 }
 import ./rules/helpers as rules { all_stops, deed, hide, plan_of, take_back }
 import ./rules/plan { Plan }
@@ -12,14 +13,9 @@ with test_tabs
 // Another tab's game, in which the bakery has been saved.
 const bakery_saved = `{"highest":"week","plan":{"acts":[["bottom_sack",{"hide":"savings"}]]}}`
 
-fn save_biscuit(tab: BrowserTab) {
-  swing(tab, "Swing back")
-  tamper(tab, "The furled umbrella", "Hide a letter in Mr Finch's umbrella")
-}
-
 test "her changes and her height outlast a reload" {
   tab = open_page()
-  save_biscuit(tab)
+  hide_letter(tab)
   swing(tab, "Pump higher")
   tab.reload()
   expect heading(tab) == "Today"
@@ -48,7 +44,7 @@ test "two tabs build on each other's changes, even with a refusal open in one" {
   swing(second, "Swing back")
   tamper(second, "The garden gate", "Shut the gate")
   expect second.count(css("dialog")) == 1
-  save_biscuit(first)
+  hide_letter(first)
   expect second.count(css("dialog")) == 0
 
   swing(second, "An hour from now")
@@ -76,16 +72,14 @@ test "a saved change is dropped if it would show today, or can't be read" {
 
 test "with no room to save, she can still play and start over" {
   tab = open_page()
-  save_biscuit(tab)
+  hide_letter(tab)
   tab.set_storage_full(true)
   swing(tab, "Pump higher")
   swing(tab, "Swing back")
   tamper(tab, "The bottom flour sack", "Hide savings in the bottom flour sack")
   expect tab.is_visible("2 of 6 put right")
 
-  tab.click("Notebook")
-  tab.click("Start over")
-  tab.click("Undo it all")
+  press_start_over(tab)
   expect tab.is_visible("0 of 6 put right")
 }
 
@@ -108,7 +102,7 @@ test "a tab that has missed another's save doesn't write over it" {
 test "two tabs can't spoil today with two changes that are each harmless" {
   set_time_limit(120s)
   first = open_game(plan_of([deed(:van)]))
-  second = open_tab("/")
+  second = open_tab("/", browser: "main")
   second.set_reduced_motion(true)
   swing(first, "Thirty years ago")
   first.click("The half-built wall")
@@ -140,7 +134,7 @@ test "a tab whose own save failed doesn't write over another's" {
   swing(first, "Pump higher")
   first.set_storage_full(false)
   second = open_page()
-  save_biscuit(second)
+  hide_letter(second)
   swing(first, "Pump higher")
   second.reload()
   expect second.is_visible("1 of 6 put right")
@@ -154,10 +148,6 @@ const presses: List<Text> = [
   "The furled umbrella",
   "Hide seeds in Mr Finch's umbrella",
 ]
-
-fn saved_changes(tab: BrowserTab) -> List<Change> {
-  json.decode<Bookmark>(tab.stored(:local, "bookmark") else "\{}").plan.changes()
-}
 
 test "another tab's change is never erased, at whatever moment this one fails to hear of it" {
   set_time_limit(120s)
@@ -176,23 +166,18 @@ test "another tab's change is never erased, at whatever moment this one fails to
     wait_for_swing(tab)
   }
 
-  expect saved_changes(tab).has(hide(:savings, :bottom_sack))
+  expect saved_game(tab).plan.changes().has(hide(:savings, :bottom_sack))
 }
 
 test "a change that couldn't be saved is saved at her next swing, once there's room" {
   set_time_limit(120s)
   tab = open_page()
   tab.set_storage_full(true)
-  save_biscuit(tab)
+  hide_letter(tab)
   tab.set_storage_full(false)
   swing(tab, "Drag feet")
   tab.reload()
   expect tab.is_visible("1 of 6 put right")
-}
-
-fn notebook(tab: BrowserTab) -> List<Text> {
-  tab.click("Notebook")
-  tab.texts(css("dialog .swing, dialog .surprises li"))
 }
 
 test "whatever couldn't be saved outlasts a reload, after one swing with room for it" {
@@ -204,9 +189,10 @@ test "whatever couldn't be saved outlasts a reload, after one swing with room fo
   for button in presses[..last + 1] { swing(tab, button) }
   tab.set_storage_full(false)
   swing(tab, "Drag feet")
-  played = notebook(tab)
+  pages = "dialog .swing, dialog .surprises li"
+  played = in_notebook(tab, pages)
   tab.reload()
-  expect notebook(tab) == played
+  expect in_notebook(tab, pages) == played
 }
 
 test "a tab that missed Start over doesn't hand the new game the old one's height" {
@@ -219,7 +205,7 @@ test "a tab that missed Start over doesn't hand the new game the old one's heigh
 test "no press in a tab that missed a lower game's save gains more than one height" {
   set_time_limit(120s)
   tab = open_game(Plan {})
-  higher_game = tab.stored(:local, "bookmark")
+  higher_game = saved_text(tab)
   lower_game = json.encode(Bookmark { highest: :hour })
   marks = all_stops().map(stop => title_of(stop))
   for button in marks + ["Swing back", "Pump higher", "Drag feet"] {
@@ -232,24 +218,20 @@ test "no press in a tab that missed a lower game's save gains more than one heig
   }
 }
 
-fn saved_refusals(tab: BrowserTab) -> List<Change> {
-  json.decode<Bookmark>(tab.stored(:local, "bookmark") else "\{}").kept
-}
-
 test "a refusal is saved at once, and two tabs build on each other's" {
   first = open_game(Plan {})
-  second = open_page(browser: "tab")
+  second = open_page()
   make_change(first, deed(:gate))
-  expect saved_refusals(second) == [deed(:gate)] and first.count(css("dialog")) == 1
+  expect saved_game(second).kept == [deed(:gate)] and first.count(css("dialog")) == 1
   make_change(second, deed(:sign))
-  expect saved_refusals(first) == [deed(:gate), deed(:sign)]
+  expect saved_game(first).kept == [deed(:gate), deed(:sign)]
 }
 
 test "a game that's played after a saved one was dropped is kept" {
   tab = open_page()
   tab.store(:local, "bookmark", each("torn", `{"plan":{"acts":[["gate","do_deed"]]}}`))
   tab.reload()
-  save_biscuit(tab)
+  hide_letter(tab)
   tab.reload()
   expect tab.is_visible("1 of 6 put right")
 }

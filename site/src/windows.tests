@@ -2,7 +2,8 @@
 import json
 import test_tabs { BrowserTab, css, open_blank_tab, wait }
 import ./helpers {
-  cross_out, go_to, heading, is_in_sight, make_change, open_game, open_page, swing, tamper,
+  cross_out, go_to, heading, hide_letter, is_in_sight, make_change, open_game, open_page, open_save,
+  press_start_over, saved_game, saved_text, start_over_presses, swing, tamper,
 }
 import ./rules/bookmark { Bookmark }
 import ./rules/helpers as rules { deed, hide, plan_of, take_back }
@@ -18,21 +19,12 @@ const accepted = "Accepted. Today looks exactly the same."
 // All but those of surprises.
 fn notices(tab: BrowserTab) -> List<Text> { tab.texts(css(".toast:not([data-kind=info]) > span")) }
 
-fn saved(tab: BrowserTab) -> Text {
-  tab.stored(:local, "bookmark") else panic("nothing is saved")
-}
-
-fn hide_letter(tab: BrowserTab) {
-  swing(tab, "Swing back")
-  tamper(tab, "The furled umbrella", "Hide a letter in Mr Finch's umbrella")
-}
-
 test "she's told when another window's save puts back the letter that she has just crossed out" {
   set_time_limit(120s)
-  first = open_page(browser: "tab")
+  first = open_page()
   hide_letter(first)
-  second = open_page(browser: "tab")
-  higher = Bookmark { ..json.decode<Bookmark>(saved(second)), highest: :week }
+  second = open_page()
+  higher = Bookmark { ..saved_game(second), highest: :week }
   first.click("Notebook")
   first.click("Cross it out: Hide a letter in Mr Finch's umbrella, an hour ago")
   expect notices(first).has(accepted)
@@ -57,7 +49,7 @@ test "a tab that missed a save says that it dropped her change, until she asks f
   tab.store(:local, "bookmark", json.encode(other_game), is_heard: false)
   swing(tab, "Hide a letter in Mr Finch's umbrella")
   expect heading(tab) == "Today" and tab.is_visible("1 of 6 put right")
-  expect saved(tab) == json.encode(other_game) and notices(tab) == [notice]
+  expect saved_text(tab) == json.encode(other_game) and notices(tab) == [notice]
   wait(10s)
   swing(tab, "Swing back")
   expect notices(tab) == [notice]
@@ -71,11 +63,7 @@ test "undoing her change later in another window, or starting over there, brings
   (first, second) = (open_page(), open_page())
   hide_letter(first)
   wait(5s)
-  if each(true, false) {
-    cross_out(second, :umbrella)
-  } else {
-    for button in ["Notebook", "Start over", "Undo it all"] { second.click(button) }
-  }
+  if each(true, false) { cross_out(second, :umbrella) } else { press_start_over(second) }
 
   wait(1s)
   for tab in [first, second] {
@@ -101,27 +89,19 @@ const other_plays: List<List<Text>> = [
   ["A week ago", "The bottom flour sack", "Hide seeds in the bottom flour sack"],
   ["An hour ago", "The furled umbrella", "Hide savings in Mr Finch's umbrella"],
   ["An hour ago", "The furled umbrella", "Put it back as it was"],
-  ["Notebook", "Start over", "Undo it all"],
+  start_over_presses,
 ]
 
-// The window has a browser of its own, so it hears only of the saves that the test hands it.
-fn open_window(browser: Str, save: Str) -> BrowserTab {
-  tab = open_blank_tab(browser: browser)
-  tab.set_reduced_motion(true)
-  tab.store(:local, "bookmark", save)
-  tab.visit("/")
-  tab.set_frame_rate(2)
-  tab
-}
-
+// The save of a tab that has a browser of its own, so that hers hears of it only if it's handed
+// over.
 fn play_elsewhere(from: Str, buttons: [Text]) -> Text {
-  tab = open_window("other", from)
+  tab = open_save(from, browser: "other")
   for button in buttons {
     // There's nothing to put back if she has just done that herself.
     if tab.is_visible(button) { swing(tab, button) }
   }
 
-  saved(tab)
+  saved_text(tab)
 }
 
 test "however two windows' saves fall, her change stands, is knowingly undone, or she's told" {
@@ -129,7 +109,7 @@ test "however two windows' saves fall, her change stands, is knowingly undone, o
   (change, timing) = (asks[each(0..asks.size)], Timing.all[each(0..Timing.all.size)])
   buttons = other_plays[each(0..other_plays.size)]
   start = json.encode(Bookmark { plan: plan_of([hide(:letter, :umbrella)]), highest: :week })
-  tab = open_window("hers", start)
+  tab = open_save(start)
   go_to(tab, :back(change.chance.reach))
   tab.click("Notebook")
   if change.act is not none {
@@ -143,14 +123,14 @@ test "however two windows' saves fall, her change stands, is knowingly undone, o
 
   tab.click(if change.act is none { css(".cross-out") } else { change.describe() })
   if timing != :missed {
-    from = if timing == :later { saved(tab) } else { start }
+    from = if timing == :later { saved_text(tab) } else { start }
     tab.store(:local, "bookmark", play_elsewhere(from, buttons))
   }
 
   wait(1s)
-  bookmark = json.decode<Bookmark>(saved(tab))
+  bookmark = saved_game(tab)
   stands = bookmark.plan.act(change.chance) == change.act
-  was_undone = timing == :later or (timing == :at_once and buttons.has("Start over"))
+  was_undone = timing == :later or (timing == :at_once and buttons == start_over_presses)
   if stands or was_undone {
     expect not notices(tab).has(notice)
   } else {
@@ -163,7 +143,7 @@ test "however two windows' saves fall, her change stands, is knowingly undone, o
 // She has hidden the letter, and a save that never knew of it has landed.
 fn open_overwritten_game() -> BrowserTab {
   tab = open_game(Plan {})
-  start = saved(tab)
+  start = saved_text(tab)
   hide_letter(tab)
   tab.store(:local, "bookmark", start)
   wait(1s)
@@ -174,7 +154,7 @@ fn open_overwritten_game() -> BrowserTab {
 test "once it's dismissed, the notice doesn't come back with the other window's next save" {
   tab = open_overwritten_game()
   tab.click("Dismiss")
-  tab.store(:local, "bookmark", play_elsewhere(saved(tab), [
+  tab.store(:local, "bookmark", play_elsewhere(saved_text(tab), [
     "Swing back", "The garden gate", "Shut the gate",
   ]))
   wait(1s)
@@ -191,7 +171,7 @@ test "a window that slept through Start over and a new game's play brings no not
   set_time_limit(120s)
   tab = open_game(Plan {})
   hide_letter(tab)
-  new_game = play_elsewhere(saved(tab), ["Notebook", "Start over", "Undo it all", "Pump higher"])
+  new_game = play_elsewhere(saved_text(tab), start_over_presses + ["Pump higher"])
   tab.store(:local, "bookmark", new_game, is_heard: false)
   swing(tab, "Swing back")
   expect tab.is_visible("0 of 6 put right") and not notices(tab).has(notice)

@@ -1,12 +1,11 @@
-import test_tabs { BrowserTab, css, wait }
-import ../helpers { go_to, open_game }
+import test_tabs { BrowserTab, wait }
+import ../helpers { colors, go_to, open_game }
 import ../rules/helpers as rules { all_stops, deed, hide, plan_of, solution }
 import ../rules/history { street_at }
 import ../rules/plan { Plan }
 import ../rules/street { Sight, Street }
 import ../rules/swing { Stop }
 import ./helpers as spots { has_paint_of, should_show, spot_of }
-import ./pen { width }
 
 // The street left alone, the street saved, and enough wrong gifts to bring about every other sight.
 fn games() -> List<Plan> {
@@ -41,11 +40,9 @@ test "these games have every sight in them" {
 
 // The sights that the picture has but shouldn't, or should have but doesn't.
 fn misdrawn(tab: BrowserTab, street: Street, stop: Stop) -> List<Sight> {
-  scale = tab.bounding_box(css("#street")).width / width
+  pixels = colors(tab, Sight.all.map(sight => (spot_of(sight).x, spot_of(sight).y)))
   Sight.all.filter(sight => {
-    spot = spot_of(sight)
-    pixel = tab.color_at(css("#street"), spot.x * scale, spot.y * scale)
-    has_paint_of(pixel, sight, street, stop) != should_show(sight, street)
+    has_paint_of(pixels[Int(sight)], sight, street, stop) != should_show(sight, street)
   })
 }
 
@@ -66,11 +63,10 @@ test "the dial's tag leaves all three placards clear" with test_tabs {
   (tab, stop) = (open_game(plan), Stop.front(:sixty_years))
   go_to(tab, stop)
   wait(1s)
-  scale = tab.bounding_box(css("#street")).width / width
 
   // These are on the blank card, above and below each word, and at the end that's nearest the tag.
   for (x, y) in [(74, 609), (74, 641), (190, 609), (190, 641), (306, 609), (306, 641), (348, 640)] {
-    pixel = tab.color_at(css("#street"), F64(x) * scale, F64(y) * scale)
+    pixel = colors(tab, [(F64(x), F64(y))])[0]
     expect (x, y, has_paint_of(pixel, :placards, street_at(plan, stop.time()))) == (x, y, true)
   }
 }

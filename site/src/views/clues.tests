@@ -1,6 +1,6 @@
 // The clues tell her when things will happen, so they're held to the history.
 import ../rules/calendar { day, month, year }
-import ../rules/helpers as rules { deed, hide, plan_of }
+import ../rules/helpers as rules { deed, hide, plan_of, solution }
 import ../rules/history { street_at, world_at }
 
 // When a letter that's hidden here would be found.
@@ -35,4 +35,19 @@ test "each clue's length of time is the history's" {
 test "no clue says that a thing is still as it was, when it's shown after she has altered it" {
   expect not clue(:label).contains("It says “Open in 50 years”")
   expect not clue(:paint).contains("He's about to do his door")
+}
+
+test "the winning game's things and changes have these names" {
+  expect solution().map(change => "{pin_of(change.chance).name}: {change.describe()}") == [
+    "The furled umbrella: Hide a letter in Mr Finch's umbrella",
+    "The bottom flour sack: Hide savings in the bottom flour sack",
+    "Under the caravan: Hide seeds under the caravan",
+    "Mr Finch's library book: Hide a letter in Mr Finch's library book",
+    "The library clock: Hide savings in the library clock",
+    "The milk van: Wedge the milk van's wheel",
+    "The half-built wall: Hide seeds inside the new wall",
+    "The library clock: Hide savings in the library clock",
+    "The capsule's label: Relabel the capsule for 100 years",
+    "The time capsule: Hide a letter in the time capsule",
+  ]
 }

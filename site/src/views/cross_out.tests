@@ -2,7 +2,7 @@ import json
 import test_tabs { BrowserTab, css, wait }
 import ../helpers {
   be_refused, cross_out, go_to, heading, in_notebook, is_in_sight, make_change, open_game,
-  open_page, outlook, phones, swing, wait_for_swing,
+  open_page, outlook, phones, saved_text, swing, wait_for_swing,
 }
 import ../rules/bookmark { Bookmark }
 import ../rules/helpers as rules { deed, hide, plan_of, solution }
@@ -40,7 +40,7 @@ test "a gift that's crossed out is gone, isn't kept as a refusal, and can be hid
 test "crossing out one of two leaves the other, after a reload and in a second tab too" {
   set_time_limit(120s)
   tab = open_game(Plan {})
-  second = open_page(browser: "tab")
+  second = open_page()
   for change in [hide(:letter, :book), hide(:savings, :clock)] { make_change(tab, change) }
   go_to(tab, :back(:ten_years))
   cross_out(tab, :clock)
@@ -143,7 +143,7 @@ test "a change that keeps today the same is refused, and she and her notebook st
   tab = open_game(plan_of(solution()))
   mark = each("Today", "Ten years ago")
   swing(tab, mark)
-  saved = tab.stored(:local, "bookmark")
+  saved = saved_text(tab)
   for (chance, fact) in [
     (Chance.van, "A tall willow leans over the brook."),
     (Chance.old_clock, "There's no bench in the playground."),
@@ -155,7 +155,7 @@ test "a change that keeps today the same is refused, and she and her notebook st
     expect tab.is_focused(css("#standing-{chance.name} .cross-out"))
     expect tab.count(css(".standing")) == 10 and tab.count(css(".kept")) == 0
     tab.press("escape")
-    expect heading(tab) == mark and tab.stored(:local, "bookmark") == saved
+    expect heading(tab) == mark and saved_text(tab) == saved
   }
 
   // Once nothing rests on the van, it can go.
@@ -195,8 +195,7 @@ test "in mid-air it's saved at once, and whatever she presses next, the swing go
 
   for name in ["Notebook", cross_out_letter, button] { tab.click(name) }
   alterations = Map.of([Chance.clock, :umbrella], chance => (chance, 1))
-  expect tab.stored(:local, "bookmark")
-    == json.encode(Bookmark { highest: :sixty_years, alterations })
+  expect saved_text(tab) == json.encode(Bookmark { highest: :sixty_years, alterations })
   wait_for_swing(tab)
   expect heading(tab) == title
   make_change(tab, hide(:letter, :umbrella))
@@ -211,14 +210,14 @@ test "a tab that has missed a save crosses nothing out, and its notebook catches
   other_game = json.encode(Bookmark { plan, highest: :sixty_years })
   tab.store(:local, "bookmark", other_game, is_heard: false)
   swing(tab, "Cross it out: Wedge the milk van's wheel, ten years ago")
-  expect tab.stored(:local, "bookmark") == other_game and heading(tab) == "Today"
+  expect saved_text(tab) == other_game and heading(tab) == "Today"
   expect tab.texts(css(".standing b")) == ["Keeps today the same", "Needed for"]
 }
 
 test "two tabs with the notebook open can each cross a change out" {
   set_time_limit(120s)
   first = open_game(plan_of([hide(:letter, :umbrella), hide(:seeds, :caravan), deed(:van)]))
-  second = open_page(browser: "tab")
+  second = open_page()
   for tab in [first, second] { tab.click("Notebook") }
   first.click(cross_out_letter)
   second.click("Cross it out: Hide seeds under the caravan, a year ago")

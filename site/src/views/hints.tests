@@ -1,5 +1,5 @@
 import test_tabs { css }
-import ../helpers { go_to, make_change, open_game, open_page, swing, tamper }
+import ../helpers { go_to, make_change, open_game, open_page, press_start_over, swing, tamper }
 import ../rules/calendar { day, year }
 import ../rules/helpers as rules {
   deed, hide, plan_of, reachable_timelines, risky_chances, safe_nooks,
@@ -97,10 +97,8 @@ test "the answers work whatever she has tried first, and all but the last work o
 test "a game that's started over doesn't give away the answers that the last one asked for" {
   tab = open_page()
   swing(tab, "Pump higher")
-  for button in ["A hint", "Another hint", "The answer", "Notebook", "Start over", "Undo it all"] {
-    tab.click(button)
-  }
-
+  for button in ["A hint", "Another hint", "The answer"] { tab.click(button) }
+  press_start_over(tab)
   swing(tab, "Pump higher")
   expect tab.texts(css(".hints p")) == [] and tab.is_visible("A hint")
 }

@@ -1,6 +1,9 @@
 import json
 import test_tabs { BrowserTab, css, wait }
-import ../helpers { be_refused, go_to, heading, make_change, open_game, open_page, swing, tamper }
+import ../helpers {
+  be_refused, go_to, heading, hide_letter, in_notebook, make_change, open_game, open_page,
+  press_start_over, saved_text, swing, tamper,
+}
 import ../rules/bookmark { Bookmark }
 import ../rules/helpers as rules { all_changes, deed, hide, plan_of, solution, take_back }
 import ../rules/plan { Plan }
@@ -12,8 +15,7 @@ test "the notebook lists each change beside its future, and a surprise outlasts 
   tab = open_page()
   swing(tab, "Swing back")
   tamper(tab, "The furled umbrella", "Hide seeds in Mr Finch's umbrella")
-  swing(tab, "Swing back")
-  tamper(tab, "The furled umbrella", "Hide a letter in Mr Finch's umbrella")
+  hide_letter(tab)
   swing(tab, "Pump higher")
   tab.reload()
   expect tab.is_visible("1 of 6 put right")
@@ -27,8 +29,7 @@ test "the notebook lists each change beside its future, and a surprise outlasts 
 
 test "starting over asks first, and works in mid-air" {
   tab = open_page()
-  swing(tab, "Swing back")
-  tamper(tab, "The furled umbrella", "Hide a letter in Mr Finch's umbrella")
+  hide_letter(tab)
   tab.click("Pump higher")
   tab.click("Notebook")
   tab.click("Start over")
@@ -79,11 +80,7 @@ test "after Start over, in this tab or another, every page reads as it does on a
   }
 
   tab.click("The time capsule")
-  if each(false, true) {
-    tab.store(:local, "bookmark", "\{}")
-  } else {
-    for button in ["Notebook", "Start over", "Undo it all"] { tab.click(button) }
-  }
+  if each(false, true) { tab.store(:local, "bookmark", "\{}") } else { press_start_over(tab) }
 
   wait(10s)
   screens = tour(tab)
@@ -93,15 +90,10 @@ test "after Start over, in this tab or another, every page reads as it does on a
 }
 
 // What the notebook says under each standing change.
-fn notes(tab: BrowserTab) -> List<Text> {
-  tab.click("Notebook")
-  found = tab.texts(css(".standing .note"))
-  tab.press("escape")
-  found
-}
+const notes = ".standing .note"
 
 test "under each change of the whole plan, the notebook says what rests on it" {
-  expect notes(open_game(plan_of(solution()))) == [
+  expect in_notebook(open_game(plan_of(solution())), notes) == [
     "Needed for Biscuit is safe Linnet Street is saved",         // The umbrella
     "Needed for The bakery is open Linnet Street is saved",      // The bottom sack
     "Needed for The green is in flower Linnet Street is saved",  // The caravan
@@ -118,9 +110,10 @@ test "under each change of the whole plan, the notebook says what rests on it" {
 test "nothing rests on half of a rescue, until the other half is there" {
   tab = open_game(Plan {})
   make_change(tab, hide(:letter, :book))
-  expect notes(tab) == ["Nothing rests on it yet"]
+  expect in_notebook(tab, notes) == ["Nothing rests on it yet"]
   make_change(tab, hide(:savings, :clock))
-  expect notes(tab) == ["Needed for The library is saved", "Needed for The library is saved"]
+  expect in_notebook(tab, notes)
+    == ["Needed for The library is saved", "Needed for The library is saved"]
 }
 
 test "each refusal is kept once, under its time, with the fact that it would break" {
@@ -152,7 +145,7 @@ test "a refused swap is kept, and judged by her changes as they now stand" {
 test "the notebook of a tab that has missed a save doesn't promise what the swing would refuse" {
   tab = open_game(Plan {})
   be_refused(tab, hide(:seeds, :wall))
-  without_van = tab.stored(:local, "bookmark")
+  without_van = saved_text(tab)
   make_change(tab, deed(:van))
   tab.store(:local, "bookmark", without_van, is_heard: false)
   tab.click("Notebook")

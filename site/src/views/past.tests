@@ -1,21 +1,21 @@
 import test_tabs { TestColor, css }
 import ../helpers {
-  be_refused, go_to, heading, make_change, open_game, open_page, outlook, swing, tamper,
-  wait_for_swing,
+  be_refused, go_to, heading, hide_letter, make_change, open_game, open_page, outlook, swing,
+  tamper, wait_for_swing,
 }
 import ../rules/helpers as rules { deed, hide, plan_of }
 import ../rules/plan { Plan }
 
 with test_tabs
 
-const hide_letter = "Hide a letter in Mr Finch's umbrella"
+const letter_button = "Hide a letter in Mr Finch's umbrella"
 
 test "a hidden letter is accepted, and the future is told afresh" {
   tab = open_page()
   swing(tab, "Swing back")
   tab.click("Look at 3: The furled umbrella")
   expect tab.is_focused("The furled umbrella")
-  tab.click(hide_letter)
+  tab.click(letter_button)
   expect tab.is_visible("Accepted. Today looks exactly the same.")
 
   // Nothing else can be altered on the way forward.
@@ -43,19 +43,18 @@ test "a refusal shows the fact that would break, and leaves her free to try agai
 
   tab.press("escape")
   expect heading(tab) == "An hour ago" and tab.count(css(".tag")) == 0
-  tamper(tab, "The furled umbrella", hide_letter)
+  tamper(tab, "The furled umbrella", letter_button)
   expect outlook(tab) == "Biscuit is safe"
 }
 
 test "swapping a gift or putting it back undoes its rescue" {
   for button in ["Hide seeds in Mr Finch's umbrella", "Put it back as it was"] {
     tab = open_page(browser: button)
-    swing(tab, "Swing back")
-    tamper(tab, "The furled umbrella", hide_letter)
+    hide_letter(tab)
     swing(tab, "Swing back")
     expect tab.texts(css(".tag")) == ["A letter"]
     tab.click("The furled umbrella")
-    expect tab.is_disabled(hide_letter)
+    expect tab.is_disabled(letter_button)
     swing(tab, button)
     expect outlook(tab) == "Biscuit is lost" and tab.count(css(".mark.troubled")) == 1
   }

@@ -1,6 +1,6 @@
 // What pressing a pin brings into sight.
 import test_tabs { BrowserTab, css }
-import ../helpers { go_to, is_in_sight, open_game, phones, swing }
+import ../helpers { go_to, is_in_sight, open_game, phones, pin_for, saved_text, swing }
 import ../rules/calendar { Reach }
 import ../rules/helpers as rules { all_changes, hide, plan_of, solution }
 import ../rules/plan { Change, Plan, chances_at }
@@ -61,10 +61,10 @@ test "every pin shows its choices, and its name and clue if there's room, and ch
   tab.resize(size.0, size.1)
   for reach in Reach.all {
     go_to(tab, :back(reach))
-    saved = tab.stored(:local, "bookmark")
-    for i, chance in chances_at(reach) {
+    saved = saved_text(tab)
+    for chance in chances_at(reach) {
       scroll_to_top(tab)
-      tab.tap("Look at {i + 1}: {pin_of(chance).name}")
+      tab.tap(pin_for(chance))
       expect tab.is_focused(css("#chance-{chance.name}"))
       expect (chance, shows(tab, choices, size)) == (chance, true)
       if phones.has(size) or has_room(tab, size) {
@@ -72,7 +72,7 @@ test "every pin shows its choices, and its name and clue if there's room, and ch
       }
     }
 
-    expect tab.stored(:local, "bookmark") == saved
+    expect saved_text(tab) == saved
   }
 }
 

@@ -1,7 +1,9 @@
 import test_tabs { BrowserTab, TestColor, css, wait }
-import ../helpers { be_refused, go_to, heading, make_change, open_game, open_page, wait_for_swing }
+import ../helpers {
+  be_refused, colors, go_to, heading, make_change, open_game, open_page, press_start_over,
+  wait_for_swing,
+}
 import ../paint/helpers as spots { gift_in, spot_of }
-import ../paint/pen { width }
 import ../rules/helpers as rules { all_stops, deed, hide, plan_of, solution }
 import ../rules/plan { Gift, Nook, Plan }
 import ../rules/swing { Stop }
@@ -17,8 +19,7 @@ const places: List<(Nook, F64, F64)> = [
 
 fn pixels(tab: BrowserTab) -> List<TestColor> {
   wait(1s)
-  scale = tab.bounding_box(css("#street")).width / width
-  places.map(((_, x, y)) => tab.color_at(css("#street"), x * scale, y * scale))
+  colors(tab, places.map(((_, x, y)) => (x, y)))
 }
 
 // The gifts that glow in the picture, in words.
@@ -57,10 +58,9 @@ test "the picture and the list show the same gifts at each of the 13 stops" {
 // From grown Wren's hair down to her boots, and out to her hands.
 fn pixels_of_wren(tab: BrowserTab) -> List<TestColor> {
   wait(1s)
-  (hair, scale) = (spot_of(:wren_grown), tab.bounding_box(css("#street")).width / width)
-  [(0.0, 0.0), (0.0, 30.0), (0.0, 90.0), (-32.0, 100.0), (32.0, 100.0), (11.0, 160.0)].map(
-    ((x, y)) => tab.color_at(css("#street"), (hair.x + x) * scale, (hair.y + y) * scale)
-  )
+  hair = spot_of(:wren_grown)
+  offsets = [(0.0, 0.0), (0.0, 30.0), (0.0, 90.0), (-32.0, 100.0), (32.0, 100.0), (11.0, 160.0)]
+  colors(tab, offsets.map(((x, y)) => (hair.x + x, hair.y + y)))
 }
 
 test "neither the capsule's gift nor its glow covers grown Wren" {
@@ -109,7 +109,7 @@ test "Secrets is off after a reload, and after Start over in either tab" {
   match each(0..3) {
     0 => tab.reload()
     1 => tab.store(:local, "bookmark", "\{}")
-    else => for button in ["Notebook", "Start over", "Undo it all"] { tab.click(button) }
+    else => press_start_over(tab)
   }
 
   expect not tab.is_checked("Secrets") and not tab.is_visible(css(".secrets"))

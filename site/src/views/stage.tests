@@ -1,7 +1,11 @@
 import test_tabs { BoundingBox, BrowserTab, TestColor, css, wait }
-import ../helpers { go_to, open_game, open_page, outlook, phones, short_phones, swing, tamper }
+import ../helpers {
+  colors, go_to, make_change, open_game, open_page, outlook, phones, picture_scale, pin_for,
+  short_phones, swing,
+}
 import ../paint/helpers as spots { spot_of }
 import ../rules/calendar { Reach }
+import ../rules/helpers as rules { solution }
 import ../rules/history { street_at }
 import ../rules/plan { Plan }
 import ../rules/street { Sight }
@@ -18,22 +22,10 @@ fn open_still_page() -> BrowserTab {
   tab
 }
 
-// The colors at some points of the picture, which are given as the painter gives them.
-fn colors(tab: BrowserTab, points: [(F64, F64)]) -> List<TestColor> {
-  scale = tab.bounding_box(css("#street")).width / width
-  points.map(((x, y)) => tab.color_at(css("#street"), x * scale, y * scale))
-}
-
 // The gate, the awning, the green, the roof, the willow, the bench and the motorway.
 const landmarks: List<(F64, F64)> = [
   (323, 548), (422, 462), (730, 530), (1020, 340), (1560, 360), (290, 790), (500, 180),
 ]
-
-fn change(tab: BrowserTab, time: Str, thing: Str, button: Str) -> Text {
-  swing(tab, time)
-  tamper(tab, thing, button)
-  outlook(tab)
-}
 
 test "the whole story: every future is redrawn, and today is the same picture" {
   set_time_limit(180s)
@@ -43,28 +35,16 @@ test "the whole story: every future is redrawn, and today is the same picture" {
   wait(10s)
   ruin = colors(tab, landmarks)
 
-  expect change(tab, "An hour ago", "The furled umbrella", "Hide a letter in Mr Finch's umbrella")
-    == "Biscuit is safe"
-  expect change(tab, "A week ago", "The bottom flour sack", "Hide savings in the bottom flour sack")
-    == "The bakery is open"
-  expect change(tab, "A year ago", "Under the caravan", "Hide seeds under the caravan")
-    == "The green is in flower"
-  expect change(
-    tab,
-    "Ten years ago",
-    "Mr Finch's library book",
-    "Hide a letter in Mr Finch's library book",
-  ) == "The library is a ruin"
-  expect change(tab, "Ten years ago", "The library clock", "Hide savings in the library clock")
-    == "The library is saved"
-  _ = change(tab, "Ten years ago", "The milk van", "Wedge the milk van's wheel")
-  expect change(tab, "Thirty years ago", "The half-built wall", "Hide seeds inside the new wall")
-    == "The bank holds"
-  _ = change(tab, "Thirty years ago", "The library clock", "Hide savings in the library clock")
-  expect change(tab, "Sixty years ago", "The capsule's label", "Relabel the capsule for 100 years")
-    == "The motorway has come"
-  expect change(tab, "Sixty years ago", "The time capsule", "Hide a letter in the time capsule")
-    == "Linnet Street is saved"
+  headlines = solution().map(change => {
+    make_change(tab, change)
+    outlook(tab)
+  })
+
+  expect headlines == [
+    "Biscuit is safe", "The bakery is open", "The green is in flower", "The library is a ruin",
+    "The library is saved", "The library is saved", "The bank holds", "The bank holds",
+    "The motorway has come", "Linnet Street is saved",
+  ]
   expect tab.is_visible("6 of 6 put right")
   wait(1s)
   for i, color in colors(tab, landmarks) { expect color != ruin[i] }
@@ -178,14 +158,15 @@ table sight_near(chance: Chance) -> Sight {
 test "each pin stands by its thing, and opens it" {
   set_time_limit(120s)
   tab = open_game(Plan {})
+  scale = picture_scale(tab)
   for reach in Reach.all {
     go_to(tab, :back(reach))
-    for i, chance in chances_at(reach) {
-      label = "Look at {i + 1}: {pin_of(chance).name}"
+    for chance in chances_at(reach) {
+      label = pin_for(chance)
       (picture, pin) = (tab.bounding_box(css("#street")), tab.bounding_box(label))
       spot = spot_of(sight_near(chance))
-      across = (pin.x - picture.x) * width / picture.width - spot.x
-      down = (pin.y - picture.y) * width / picture.width - spot.y
+      across = (pin.x - picture.x) / scale - spot.x
+      down = (pin.y - picture.y) / scale - spot.y
       expect street_at(Plan {}, -reach.minutes).has(sight_near(chance))
       expect (chance, across.abs() < 125.0 and down.abs() < 125.0) == (chance, true)
 
@@ -218,8 +199,8 @@ test "on a phone, no two pins overlap, whichever is picked" {
   tab.resize(size.0, size.1)
   for reach in Reach.all {
     go_to(tab, :back(reach))
-    for number, chance in chances_at(reach) {
-      tab.click("Look at {number + 1}: {pin_of(chance).name}")
+    for chance in chances_at(reach) {
+      tab.click(pin_for(chance))
 
       // Each has a white edge of two pixels.
       pins = tab.bounding_boxes(css(".pin")).map(box => {

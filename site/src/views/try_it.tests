@@ -2,7 +2,7 @@ import json
 import test_tabs { BrowserTab, css, wait }
 import ../helpers {
   be_refused, go_to, heading, in_notebook, is_in_sight, make_change, open_game, open_page, phones,
-  swing, wait_for_swing,
+  press_start_over, saved_text, swing, wait_for_swing,
 }
 import ../rules/bookmark { Bookmark }
 import ../rules/helpers as rules { deed, hide, plan_of, take_back }
@@ -54,7 +54,7 @@ test "once she moves on only the notebook offers it, in every tab, until it's bl
   would_work = ["{seeds} Would work now Try it"]
   expect in_notebook(tab, ".kept") == would_work
   tab.reload()
-  second = open_page(browser: "tab")
+  second = open_page()
   expect in_notebook(tab, ".kept") == would_work and in_notebook(second, ".kept") == would_work
 
   make_change(tab, take_back(:van))
@@ -62,8 +62,8 @@ test "once she moves on only the notebook offers it, in every tab, until it's bl
     expect in_notebook(either, ".kept") == ["{seeds} Would break No willow grows by the brook."]
   }
 
-  for button in ["Notebook", "Start over", "Undo it all"] { tab.click(button) }
-  expect tab.stored(:local, "bookmark") == json.encode(Bookmark { restarts: 1 })
+  press_start_over(tab)
+  expect saved_text(tab) == json.encode(Bookmark { restarts: 1 })
   expect in_notebook(tab, ".kept").is_empty() and in_notebook(second, ".kept").is_empty()
 }
 
