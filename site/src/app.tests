@@ -1,9 +1,5 @@
 import test_tabs { css }
-import ./helpers {
-  go_to, heading, is_in_sight, make_change, open_game, open_page, phones, swing, wait_for_swing,
-}
-import ./rules/helpers as rules { all_stops, hide, plan_of, solution }
-import ./rules/plan { Plan }
+import ./helpers { heading, open_page, swing, wait_for_swing }
 
 with test_tabs
 
@@ -100,62 +96,4 @@ test "today's facts are listed" {
     "A great elm stands by the brook.",
     "A bench stands in the playground.",
   ]
-}
-
-// The presses that open each dialog, when she's thirty years back with the clock picked.
-const dialog_openers: List<List<Text>> = [
-  ["Hide seeds in the library clock"],
-  ["Notebook"],
-  ["Notebook", "Start over"],
-]
-
-test "every dialog opens with its heading and the focus in sight, in any window" {
-  set_time_limit(120s)
-  buttons = dialog_openers[each(0..dialog_openers.size)]
-  tab = open_game(plan_of(solution()))
-  swing(tab, "Thirty years ago")
-  tab.click("The library clock")
-  for (width, height) in [(1280, 800), (1280, 560), (844, 390), (360, 640), (320, 480)] {
-    tab.resize(width, height)
-    for button in buttons { tab.click(button) }
-    frame = tab.bounding_box(css("dialog:focus-within"))
-    for part in ["dialog:focus-within h2", "dialog :focus"] {
-      box = tab.bounding_box(css(part))
-      is_in_frame = box.y >= frame.y and box.y + box.height <= frame.y + frame.height
-      expect (width, height, part, is_in_frame) == (width, height, part, true)
-    }
-
-    for _ in buttons { tab.press("escape") }
-    expect tab.count(css("dialog")) == 0
-  }
-}
-
-test "on a phone, the score, the picture and the four buttons are in sight at every stop" {
-  set_time_limit(120s)
-  size = phones[each(0..phones.size)]
-  tab = open_game(plan_of(solution()))
-  tab.resize(size.0, size.1)
-  for stop in all_stops() {
-    go_to(tab, stop)
-    for part in [".score", ".secrets-switch", "#street", ".controls button"] {
-      expect (stop, part, is_in_sight(tab, css(part), size)) == (stop, part, true)
-    }
-
-    expect tab.bounding_box(css("#street")).width >= 370.0
-    expect not tab.overflows_horizontally(css("html, .controls button, .mark:not(.future)"))
-  }
-}
-
-test "on a phone, no toast covers the header or the swing's buttons" {
-  set_time_limit(120s)
-  size = phones[each(0..phones.size)]
-  tab = open_game(Plan {})
-  tab.resize(size.0, size.1)
-  make_change(tab, hide(:seeds, :umbrella))
-  tab.scroll_by(css("h1"), 0, -1000)
-  notices = tab.bounding_boxes(css(".toast"))
-  expect notices.size == 2
-  for control in tab.bounding_boxes(css(".page > header > *, .controls button")) {
-    expect not notices.any(notice => notice.overlaps(control))
-  }
 }

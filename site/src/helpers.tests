@@ -1,6 +1,6 @@
 // What the page tests share. A "tab" is one open copy of the page, and a "window" is only a size.
 import json
-import test_tabs { BrowserTab, TestColor, becomes_true, css, open_blank_tab, open_tab }
+import test_tabs { BrowserTab, TestColor, becomes_true, css, open_blank_tab, open_tab, wait }
 import ./paint/pen { width }
 import ./rules/bookmark { Bookmark }
 import ./rules/plan { Chance, Change, Plan, chances_at }
@@ -13,6 +13,14 @@ import ./views/words { title_of }
 pub fn open_page(browser: Str = "main") -> BrowserTab {
   tab = open_tab("/", browser: browser)
   tab.set_frame_rate(2)
+  tab
+}
+
+// With less motion the clouds stand still, so that two pictures can be compared.
+pub fn open_still_page() -> BrowserTab {
+  tab = open_page()
+  tab.set_reduced_motion(true)
+  wait(1s)
   tab
 }
 
@@ -104,6 +112,33 @@ pub fn open_trail(tab: BrowserTab, chance: Chance) {
 }
 
 pub fn outlook(tab: BrowserTab) -> Text { tab.texts(css(".outlook h3")).join("|") }
+
+// These reach two new heights, make a change and see a surprise, which is all that's ever saved.
+pub const saving_presses: List<Text> = [
+  "Swing back",
+  "Pump higher",
+  "An hour ago",
+  "The furled umbrella",
+  "Hide seeds in Mr Finch's umbrella",
+]
+
+pub const loss_notice = "The game moved on in another window, so your last change wasn't kept."
+
+// All the notices but those of surprises.
+pub fn notices(tab: BrowserTab) -> List<Text> {
+  tab.texts(css(".toast:not([data-kind=info]) > span"))
+}
+
+// She has hidden the letter, and a save that never knew of it has landed.
+pub fn open_overwritten_game() -> BrowserTab {
+  tab = open_game(Plan {})
+  start = saved_text(tab)
+  hide_letter(tab)
+  tab.store(:local, "bookmark", start)
+  wait(1s)
+  expect notices(tab) == [loss_notice]
+  tab
+}
 
 // The label of a thing's pin.
 pub fn pin_for(chance: Chance) -> Text {

@@ -1,10 +1,12 @@
-// How the page fits its window.
+// How the page fits windows of every size.
 import random
-import test_tabs { BrowserTab, css }
+import test_tabs { BoundingBox, BrowserTab, css }
 import ./helpers {
-  go_to, heading, is_in_sight, open_game, open_page, outlook, short_phones, swing, wait_for_swing,
+  go_to, heading, is_in_sight, make_change, open_game, open_overwritten_game, open_page,
+  open_still_page, outlook, phones, pin_for, short_phones, swing, wait_for_swing,
 }
-import ./rules/helpers as rules { all_changes, all_stops, plan_of, solution }
+import ./rules/calendar { Reach }
+import ./rules/helpers as rules { all_changes, all_stops, hide, plan_of, solution }
 import ./rules/plan { Plan, chances_at }
 import ./views/clues { pin_of }
 
@@ -131,4 +133,122 @@ test "at every stop, with anything open, all that's on the leaf fits its width" 
       expect (chance, does_leaf_fit(tab)) == (chance, true)
     }
   }
+}
+
+test "on a phone, the score, the picture and the four buttons are in sight at every stop" {
+  set_time_limit(120s)
+  size = phones[each(0..phones.size)]
+  tab = open_game(plan_of(solution()))
+  tab.resize(size.0, size.1)
+  for stop in all_stops() {
+    go_to(tab, stop)
+    for part in [".score", ".secrets-switch", "#street", ".controls button"] {
+      expect (stop, part, is_in_sight(tab, css(part), size)) == (stop, part, true)
+    }
+
+    expect tab.bounding_box(css("#street")).width >= 370.0
+    expect not tab.overflows_horizontally(css("html, .controls button, .mark:not(.future)"))
+  }
+}
+
+test "each past has a pin for each thing in its list, all inside the picture, on a phone too" {
+  set_time_limit(120s)
+  tab = open_still_page()
+  tab.resize(360, 740)
+  for count in [3, 3, 3, 4, 4, 3] {
+    swing(tab, "Pump higher")
+    expect not tab.overflows_horizontally(css("html"))
+    swing(tab, "Swing back")
+    expect tab.count(css(".pin")) == count and tab.count(css(".thing")) == count
+    expect not tab.overflows_horizontally(css("html"))
+      and not tab.overflows_horizontally(css(".stage"))
+  }
+}
+
+test "on a phone, no two pins overlap, whichever is picked" {
+  set_time_limit(120s)
+  sizes = phones + short_phones + [(640, 353)]
+  size = sizes[each(0..sizes.size)]
+  tab = open_game(Plan {})
+  tab.resize(size.0, size.1)
+  for reach in Reach.all {
+    go_to(tab, :back(reach))
+    for chance in chances_at(reach) {
+      tab.click(pin_for(chance))
+
+      // Each has a white edge of two pixels.
+      pins = tab.bounding_boxes(css(".pin")).map(box => {
+        BoundingBox {
+          x: box.x - 2.0,
+          y: box.y - 2.0,
+          width: box.width + 4.0,
+          height: box.height + 4.0,
+        }
+      })
+
+      for i, pin in pins {
+        expect (chance, i, pins[..i].any(other => other.overlaps(pin))) == (chance, i, false)
+      }
+    }
+  }
+}
+
+// The presses that open each dialog, when she's thirty years back with the clock picked.
+const dialog_openers: List<List<Text>> = [
+  ["Hide seeds in the library clock"],
+  ["Notebook"],
+  ["Notebook", "Start over"],
+]
+
+test "every dialog opens with its heading and the focus in sight, in any window" {
+  set_time_limit(120s)
+  buttons = dialog_openers[each(0..dialog_openers.size)]
+  tab = open_game(plan_of(solution()))
+  swing(tab, "Thirty years ago")
+  tab.click("The library clock")
+  for (width, height) in [(1280, 800), (1280, 560), (844, 390), (360, 640), (320, 480)] {
+    tab.resize(width, height)
+    for button in buttons { tab.click(button) }
+    frame = tab.bounding_box(css("dialog:focus-within"))
+    for part in ["dialog:focus-within h2", "dialog :focus"] {
+      box = tab.bounding_box(css(part))
+      is_in_frame = box.y >= frame.y and box.y + box.height <= frame.y + frame.height
+      expect (width, height, part, is_in_frame) == (width, height, part, true)
+    }
+
+    for _ in buttons { tab.press("escape") }
+    expect tab.count(css("dialog")) == 0
+  }
+}
+
+test "on a phone, no toast covers the header or the swing's buttons" {
+  set_time_limit(120s)
+  size = phones[each(0..phones.size)]
+  tab = open_game(Plan {})
+  tab.resize(size.0, size.1)
+  make_change(tab, hide(:seeds, :umbrella))
+  tab.scroll_by(css("h1"), 0, -1000)
+  notices = tab.bounding_boxes(css(".toast"))
+  expect notices.size == 2
+  for control in tab.bounding_boxes(css(".page > header > *, .controls button")) {
+    expect not notices.any(notice => notice.overlaps(control))
+  }
+}
+
+test "while a lost change's notice stays, it covers no swing button, and nothing that she scrolls to" {
+  set_time_limit(120s)
+  size = each((320, 280), (390, 760), (640, 280), (640, 400), (844, 390), (900, 700), (1280, 600))
+  tab = open_overwritten_game()
+  tab.resize(size.0, size.1)
+  swing(tab, "Thirty years ago")
+  toast = tab.bounding_box(css(".toast"))
+  expect is_in_sight(tab, css(".toast"), size)
+  tab.click("Look at 4: The bank of the brook")
+  for box in tab.bounding_boxes(css(".acts button, .page > header > *, .controls button")) {
+    expect not box.overlaps(toast)
+  }
+
+  tab.scroll_by(css(".open .thing"), 0, 2000)
+  hint = tab.bounding_box("A hint")
+  expect hint.y + hint.height <= toast.y or hint.y >= toast.y + toast.height
 }

@@ -1,7 +1,7 @@
-import test_tabs { BoundingBox, BrowserTab, TestColor, css, wait }
+import test_tabs { TestColor, css, wait }
 import ../helpers {
-  colors, go_to, make_change, open_game, open_page, outlook, phones, picture_scale, pin_for,
-  short_phones, swing,
+  colors, go_to, make_change, open_game, open_page, open_still_page, outlook, picture_scale,
+  pin_for, swing,
 }
 import ../paint/helpers as spots { spot_of }
 import ../rules/calendar { Reach }
@@ -13,14 +13,6 @@ import ../rules/swing as stops { Stop }
 import ./clues { clue }
 
 with test_tabs
-
-// With less motion the clouds stand still, so that two pictures can be compared.
-fn open_still_page() -> BrowserTab {
-  tab = open_page()
-  tab.set_reduced_motion(true)
-  wait(1s)
-  tab
-}
 
 // The gate, the awning, the green, the roof, the willow, the bench and the motorway.
 const landmarks: List<(F64, F64)> = [
@@ -173,48 +165,6 @@ test "each pin stands by its thing, and opens it" {
       tab.click(label)
       expect tab.attribute(css(".open .thing"), "id") == "chance-{chance.name}"
       expect tab.texts(css(".clue")) == [clue(chance).replace("\n", " ").trim()]
-    }
-  }
-}
-
-test "each past has a pin for each thing in its list, all inside the picture, on a phone too" {
-  set_time_limit(120s)
-  tab = open_still_page()
-  tab.resize(360, 740)
-  for count in [3, 3, 3, 4, 4, 3] {
-    swing(tab, "Pump higher")
-    expect not tab.overflows_horizontally(css("html"))
-    swing(tab, "Swing back")
-    expect tab.count(css(".pin")) == count and tab.count(css(".thing")) == count
-    expect not tab.overflows_horizontally(css("html"))
-      and not tab.overflows_horizontally(css(".stage"))
-  }
-}
-
-test "on a phone, no two pins overlap, whichever is picked" {
-  set_time_limit(120s)
-  sizes = phones + short_phones + [(640, 353)]
-  size = sizes[each(0..sizes.size)]
-  tab = open_game(Plan {})
-  tab.resize(size.0, size.1)
-  for reach in Reach.all {
-    go_to(tab, :back(reach))
-    for chance in chances_at(reach) {
-      tab.click(pin_for(chance))
-
-      // Each has a white edge of two pixels.
-      pins = tab.bounding_boxes(css(".pin")).map(box => {
-        BoundingBox {
-          x: box.x - 2.0,
-          y: box.y - 2.0,
-          width: box.width + 4.0,
-          height: box.height + 4.0,
-        }
-      })
-
-      for i, pin in pins {
-        expect (chance, i, pins[..i].any(other => other.overlaps(pin))) == (chance, i, false)
-      }
     }
   }
 }
