@@ -1,7 +1,24 @@
 import test_tabs { css }
-import ./helpers { heading, open_page, swing, wait_for_swing }
+import ./helpers { heading, open_page, outlook, swing, tamper, wait_for_swing }
 
 with test_tabs
+
+// README.md gives this as its example.
+test "a first rescue" {
+  tab = open_page()
+  swing(tab, "Pump higher")
+  expect outlook(tab) == "Biscuit is lost"
+
+  swing(tab, "Swing back")
+  tamper(tab, "The garden gate", "Shut the gate")
+  expect tab.texts(css("dialog h2")) == ["She would see that today"]
+  expect tab.texts(css(".comparison span"))
+    == ["Mr Finch's gate stands open.", "Mr Finch's gate is shut."]
+
+  tab.click("Try something else")
+  tamper(tab, "The furled umbrella", css("button", text: "A letter"))
+  expect outlook(tab) == "Biscuit is safe" and tab.is_visible("1 of 6 put right")
+}
 
 test "each pump goes further, and the two ends of each swing match" {
   tab = open_page()
@@ -78,6 +95,19 @@ test "the arrow keys work the swing, but not from behind a dialog" {
   tab.click("Try something else")
   tab.press("right")
   expect heading(tab) == "An hour from now"
+}
+
+test "a held key is one pump" {
+  tab = open_page()
+  tab.key_down("up")
+  for _ in 0..5 { tab.key_repeat("up") }
+  wait_for_swing(tab)
+  expect heading(tab) == "An hour from now" and tab.is_disabled("A week ago")
+
+  tab.key_up("up")
+  tab.press("up")
+  wait_for_swing(tab)
+  expect heading(tab) == "A week from now"
 }
 
 test "today's facts are listed" {

@@ -1,9 +1,10 @@
 // Saving in one tab. tabs.tests has what happens with two.
 import test_tabs { css, wait }
 import ./helpers {
-  heading, hide_letter, in_notebook, open_page, outlook, press_start_over, saving_presses, swing,
-  tamper,
+  be_refused, heading, hide_letter, in_notebook, make_change, open_page, open_save, open_still_page,
+  outlook, press_start_over, saved_text, saving_presses, swing, tamper,
 }
+import ./rules/helpers as rules { deed, hide }
 
 with test_tabs
 
@@ -29,6 +30,25 @@ test "a change and a new height are kept even if she reloads in mid-air" {
   tab.click("Hide a letter in Mr Finch's umbrella")
   tab.reload()
   expect tab.is_visible("1 of 6 put right")
+}
+
+test "the saved game's text has just these fields, and opens whole" {
+  set_time_limit(120s)
+  tab = open_still_page()
+  hide_letter(tab)
+  press_start_over(tab)
+  swing(tab, "Swing back")
+  be_refused(tab, deed(:gate))
+  for change in [hide(:seeds, :umbrella), hide(:letter, :umbrella)] { make_change(tab, change) }
+  text = `{"plan":{"acts":[["umbrella",{"hide":"letter"}]]},"highest":"hour","seen":["sunflowers"],`
+    + `"kept":[{"chance":"gate","act":"do_deed"}],"restarts":1,"alterations":[["umbrella",2]]}`
+  expect saved_text(tab) == text
+
+  opened = open_save(text, browser: "other")
+  expect opened.is_visible("1 of 6 put right")
+  opened.click("Notebook")
+  expect opened.is_visible("Surprises seen: 1 of 10")
+  expect opened.texts(css(".kept p")) == ["Shut the gate"]
 }
 
 fn outlook_from_saved(text: Str) -> Text {

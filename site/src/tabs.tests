@@ -4,8 +4,8 @@ import json
 import test_tabs { css, open_tab, wait }
 import ./helpers {
   cross_out, go_to, heading, hide_letter, loss_notice, make_change, notices, open_game,
-  open_overwritten_game, open_page, open_save, outlook, press_start_over, saved_game, saved_text,
-  saving_presses, start_over_presses, swing, tamper, wait_for_swing,
+  open_overwritten_game, open_page, open_save, open_still_page, outlook, press_start_over,
+  saved_game, saved_text, saving_presses, start_over_presses, swing, tamper, wait_for_swing,
 }
 import ./rules/bookmark { Bookmark }
 import ./rules/helpers as rules { all_stops, deed, hide, plan_of, take_back }
@@ -37,6 +37,24 @@ test "two tabs build on each other's changes, even with a refusal open in one" {
   tamper(second, "The bottom flour sack", "Hide savings in the bottom flour sack")
   wait(1s)
   expect first.count(css(".mark.rescued")) == 2 and second.count(css(".mark.rescued")) == 2
+}
+
+test "another tab's save brings her to rest and shuts her hints and clue, but not Secrets" {
+  set_time_limit(120s)
+  (first, second) = (open_page(), open_page())
+  swing(first, "Swing back")
+  for button in ["Secrets", "A hint", "The furled umbrella"] { first.click(button) }
+
+  // This swing is no higher than hers, so it has nothing new to save.
+  swing(second, "Swing forward")
+  expect heading(first) == "An hour ago" and first.count(css(".hints p, .clue")) == 2
+
+  swing(second, "Pump higher")
+  expect heading(first) == "Today" and first.is_enabled("A week ago")
+  expect first.count(css(".toast")) == 0
+  expect first.is_checked("Secrets") and not second.is_checked("Secrets")
+  swing(first, "Swing back")
+  expect heading(first) == "An hour ago" and first.count(css(".hints p, .clue")) == 0
 }
 
 test "a refusal is saved at once, and two tabs build on each other's" {
@@ -267,6 +285,23 @@ test "however two tabs' saves fall, her change stands, is knowingly undone, or s
   }
 
   expect Timeline.of(bookmark.plan) is not none
+}
+
+test "two lost changes bring one notice, which a reload takes down" {
+  set_time_limit(120s)
+  tab = open_still_page()
+  for _ in 0..2 { swing(tab, "Pump higher") }
+  earlier = saved_text(tab)
+  for change in [hide(:letter, :umbrella), hide(:savings, :bottom_sack)] {
+    make_change(tab, change)
+  }
+
+  expect tab.is_visible("2 of 6 put right")
+  tab.store(:local, "bookmark", earlier)
+  expect heading(tab) == "Today" and tab.is_visible("0 of 6 put right")
+  expect tab.texts(css(".toast > span")) == [loss_notice]
+  tab.reload()
+  expect tab.count(css(".toast")) == 0
 }
 
 test "once it's dismissed, the notice doesn't come back with the other tab's next save" {

@@ -1,5 +1,5 @@
 import test_tabs { css }
-import ../helpers { go_to, open_game, swing }
+import ../helpers { go_to, hide_letter, open_game, open_page, swing }
 import ../rules/calendar { Reach, describe }
 import ../rules/helpers as rules { hide, plan_of, solution }
 import ../rules/plan { Plan }
@@ -70,4 +70,13 @@ test "until Wren is ready, the last future sends her back sixty years" {
   expect tab.is_visible("A hint")
   go_to(tab, :back(:sixty_years))
   expect tab.is_visible("A hint") and tab.count(css(".next")) == 0
+}
+
+test "the leaf says what to do next" {
+  tab = open_page()
+  expect tab.texts(css(".next")) == ["Pump higher to begin. The arrow keys work too."]
+  hide_letter(tab)
+  expect tab.texts(css(".next")) == ["Pump higher to see a week ahead."]
+  swing(tab, "Drag feet")
+  expect tab.texts(css(".next")) == ["1 change to the past, and today is exactly the same."]
 }

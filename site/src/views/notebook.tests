@@ -179,3 +179,21 @@ test "a surprise needs a stop, with less motion too" {
     tab.press("escape")
   }
 }
+
+test "a surprise is announced once" {
+  set_time_limit(120s)
+  tab = open_page()
+  swing(tab, "Swing back")
+  tamper(tab, "The furled umbrella", "Hide seeds in Mr Finch's umbrella")
+  expect tab.is_visible("A surprise! Sunflowers stand by Mr Finch's wall.")
+  wait(10s)
+  expect tab.count(css(".toast")) == 0
+
+  for button in ["Drag feet", "Pump higher"] { swing(tab, button) }
+  expect tab.count(css(".toast")) == 0
+  tab.reload()
+  swing(tab, "Pump higher")
+  expect tab.count(css(".toast")) == 0
+  tab.click("Notebook")
+  expect tab.is_visible("Surprises seen: 1 of 10")
+}

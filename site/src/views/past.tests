@@ -1,7 +1,7 @@
 import test_tabs { TestColor, css }
 import ../helpers {
-  be_refused, go_to, heading, hide_letter, make_change, open_game, open_page, outlook, swing,
-  tamper, wait_for_swing,
+  be_refused, go_to, heading, hide_letter, make_change, open_game, open_page, open_still_page,
+  outlook, swing, tamper, wait_for_swing,
 }
 import ../rules/helpers as rules { deed, hide, plan_of }
 import ../rules/plan { Plan }
@@ -96,4 +96,23 @@ test "a kept choice is marked while it's blocked, and can still be pressed" {
   go_to(tab, :back(:thirty_years))
   tab.click("The half-built wall")
   expect tab.count(css(".acts button")) == 3 and tab.count(css(".blocked, #still-blocked")) == 0
+}
+
+test "a deed that can't be put back is marked as altered, and its name shuts its clue" {
+  set_time_limit(120s)
+  tab = open_still_page()
+  for _ in 0..5 { swing(tab, "Pump higher") }
+  for change in [deed(:van), hide(:seeds, :wall)] { make_change(tab, change) }
+  swing(tab, "Ten years ago")
+  expect tab.texts(css("#chance-van .tag")) == ["Altered"]
+  expect tab.texts(css(".pin.altered")) == ["4"]
+
+  tab.click("Look at 4: The milk van")
+  expect tab.texts(css(".pin[aria-pressed=true]")) == ["4"] and tab.count(css(".clue")) == 1
+  expect tab.is_disabled("Wedge the milk van's wheel")
+  tab.click("Put it back as it was")
+  expect tab.is_visible("Don't wedge the milk van's wheel? The swing won't allow it.")
+
+  for button in ["Try something else", "The milk van"] { tab.click(button) }
+  expect tab.count(css(".clue, .pin[aria-pressed=true]")) == 0
 }
