@@ -7,9 +7,10 @@ import ./rules/calendar { Reach }
 import ./rules/game { Verdict }
 import ./rules/history { street_at }
 import ./rules/plan { Chance, Change }
-import ./rules/prospects { is_rescued, surprises }
+import ./rules/prospects { is_rescued }
 import ./rules/receipt { Receipt }
 import ./rules/secrets { secrets_at }
+import ./rules/street { surprises }
 import ./rules/swing { Stop }
 import ./rules/timeline { Refusal, Timeline, first_today }
 

@@ -8,8 +8,9 @@ import ../rules/helpers as rules {
 }
 import ../rules/history { street_at }
 import ../rules/plan { Gift, Plan }
-import ../rules/prospects { consequences, trouble_at }
+import ../rules/prospects { trouble_at }
 import ../rules/secrets as hidden { trails }
+import ../rules/story { consequences }
 import ../rules/street { Sight }
 import ../rules/timeline { Refusal, first_today }
 import ./helpers as spots { gift_in, has_paint_of, spot_of }

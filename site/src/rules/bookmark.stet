@@ -3,8 +3,7 @@ import json { Json }
 import ./calendar { Reach }
 import ./game { Game, is_left_to_try }
 import ./plan { Chance, Change, Plan }
-import ./prospects { surprises }
-import ./street { Sight }
+import ./street { Sight, surprises }
 import ./timeline { Timeline, keeps_today }
 
 pub data Bookmark {

@@ -1,7 +1,8 @@
 import ./calendar { today }
-import ./helpers { hide, plan_of }
+import ./helpers { hide, plan_of, solution }
 import ./plan { Change }
-import ./street { Sight }
+import ./street { Sight, surprises }
+import ./timeline { Timeline }
 
 fn sights(plan: Plan, time: Int) -> Set<Sight> { Set.of(street_at(plan, time).sights.values()) }
 
@@ -54,4 +55,19 @@ test "a change leaves alone all that came before it" (changes: List<Change>, cha
   plan = plan_of(changes)
   just_before = -change.chance.reach.minutes - 1
   expect world_at(plan.after(change), just_before) == world_at(plan, just_before)
+}
+
+test "every surprise can be seen from the swing, by changing one thing in a saved street" {
+  var seen = Set<Sight>()
+  for chance in Chance.all {
+    for act in chance.acts() {
+      plan = plan_of(solution() + [Change { chance, act }])
+      if Timeline.of(plan) is none { continue }
+      for time in [-chance.reach.minutes, chance.reach.minutes] {
+        seen.extend(surprises.filter(sight => street_at(plan, time).has(sight)))
+      }
+    }
+  }
+
+  expect seen == Set.of(surprises)
 }

@@ -1,12 +1,14 @@
 // The puzzle as a reader would explain it, with no history in it. The proofs take the replay's
 // account of the street on trust, so these tests hold it to this one.
 import ./calendar { Reach, today }
+import ./dependents { Dependents, dependents_of }
 import ./game { Game }
 import ./helpers { all_changes, all_stops, reachable_timelines, risky_chances, safe_nooks }
 import ./history { street_at, world_at }
 import ./plan { Act, Chance, Change, Gift, Plan }
-import ./prospects { Dependents, consequences, dependents_of, is_rescued, troubles_in_her_way }
+import ./prospects { is_rescued, troubles_in_her_way }
 import ./secrets { secrets_at, trails }
+import ./story { consequences }
 import ./street { Feature, Sight }
 import ./swing { Stop }
 import ./timeline { Timeline }

@@ -110,6 +110,12 @@ pub Sight is Json
 // The lasting marks of what can go wrong. A street that has any is too weak to stop the motorway.
 pub const wounds: List<Sight> = [:cottage_boarded, :bakery_closed, :car_park, :roof_fallen, :flood]
 
+// The sights that rescue nothing, but that only her changes can bring about.
+pub const surprises: List<Sight> = [
+  :bicycle, :sunflowers, :bunting, :window_boxes, :kite, :birdhouse, :roses, :pink_door, :slide,
+  :cherry,
+]
+
 pub data Street { sights: Map<Feature, Sight> = Map() }
 
 pub fn Street.look(self, feature: Feature) -> Sight? { @sights.get(feature) }

@@ -1,6 +1,6 @@
 import ./helpers { deed, hide, plan_of, solution, take_back }
 import ./plan { Chance }
-import ./prospects { consequences }
+import ./story { consequences }
 
 // The facts that a change would break after those before it, which all have to be accepted.
 fn broken_by(change: Change, after: [Change] = []) -> List<Feature> {

@@ -2,7 +2,8 @@
 import icons { Icon }
 import ../play
 import ../rules/calendar { Reach }
-import ../rules/prospects { diary, trouble_at }
+import ../rules/prospects { trouble_at }
+import ../rules/story { diary }
 import ./close_up { CloseUp }
 import ./happenings { Happenings }
 import ./hints { Help }

@@ -1,5 +1,5 @@
 import ../rules/calendar { describe }
-import ../rules/prospects { Happening }
+import ../rules/story { Happening }
 
 // A list of moments in the story, in which those that she caused stand out.
 pub view Happenings(happenings: [Happening]) {

@@ -3,7 +3,7 @@ import ../helpers { go_to, hide_letter, open_game, open_page, swing }
 import ../rules/calendar { Reach, describe }
 import ../rules/helpers as rules { hide, plan_of, solution }
 import ../rules/plan { Plan }
-import ../rules/prospects { diary }
+import ../rules/story { diary }
 
 with test_tabs
 

@@ -2,9 +2,10 @@
 import widgets/dialog
 import ../play
 import ../rules/calendar { Reach }
+import ../rules/dependents { dependents_of }
 import ../rules/plan { Change }
-import ../rules/prospects { dependents_of, surprises }
 import ../rules/secrets { trails }
+import ../rules/street { surprises }
 import ./cross_out { CrossOut }
 import ./script { headline }
 import ./trail { Trail }

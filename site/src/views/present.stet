@@ -1,7 +1,6 @@
 // The leaf for today, which is how the story opens and how it ends.
 import ../play
-import ../rules/prospects { surprises }
-import ../rules/street { Feature }
+import ../rules/street { Feature, surprises }
 
 pub view Present() {
   live features = Feature.all.filter(feature => play.today.look(feature) is not none)

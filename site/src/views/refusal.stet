@@ -1,7 +1,7 @@
 // Shows why a change was refused: the fact of today that would break, and how.
 import widgets/dialog
 import ../play
-import ../rules/prospects { consequences }
+import ../rules/story { consequences }
 import ../rules/street { Feature, Street }
 import ../rules/timeline { Refusal }
 import ./close_up { CloseUp }
