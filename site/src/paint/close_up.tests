@@ -95,7 +95,7 @@ test "on a phone, each future's close-up shows its trouble until that's put righ
 fn expect_trails_drawn(tab: BrowserTab, plan: Plan) {
   for trail in trails(plan) {
     (secret, figure) = (trail.secret, "#standing-{trail.secret.chance.name}")
-    (then, later) = (street_at(plan, secret.hidden_at()), street_at(plan, trail.time))
+    (then, later) = (street_at(plan, secret.hidden_at()), street_at(plan, trail.found_at))
     frame = frame_around(:place(secret.nook), then)
     hiding = pixel_at(tab, "{figure} .hiding canvas", frame, place_of(secret.nook, then))
     expect (secret, gift_in(hiding)) == (secret, some(secret.gift))

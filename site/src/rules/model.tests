@@ -199,7 +199,7 @@ fn expect_secrets_by_hand(plan: Plan) {
     (chance, gift) = (trail.secret.chance, trail.secret.gift)
     expect holds(plan, chance, gift) and chance.opening == :hide_in(trail.secret.nook)
     expect trail.is_hidden_at(today) == (last_hidden(plan, chance).time() >= 0)
-    if trail.sight is some(sight) { expect street_at(plan, trail.time).has(sight) }
+    if trail.sight is some(sight) { expect street_at(plan, trail.found_at).has(sight) }
     harvest = harvests.first_where(harvest => harvest.chance == chance)
     expect trail.sight
       == if harvest is some(it) and trail.is_hidden_at(today) { it.sights[Int(gift)] } else { none }

@@ -20,10 +20,10 @@ test "a gift is hidden from the very minute that she hides it, until the minute 
 
 test "a trail follows her other changes" {
   early = trails(plan_of([hide(:savings, :capsule)]))[0]
-  expect (describe(early.time), early.sight, early.is_hidden_at(today))
+  expect (describe(early.found_at), early.sight, early.is_hidden_at(today))
     == ("10 years ago", none, false)
 
   late = trails(plan_of([hide(:savings, :capsule), hide(:savings, :old_clock), deed(:label)]))[1]
-  expect (describe(late.time), late.is_hidden_at(today)) == ("In 40 years", true)
+  expect (describe(late.found_at), late.is_hidden_at(today)) == ("In 40 years", true)
   expect late.sight == Sight.slide
 }

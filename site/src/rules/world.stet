@@ -12,18 +12,18 @@ pub data Secret { key chance: Chance, nook: Nook, gift: Gift }
 
 // How a gift comes to light. `occasion` tells how its nook is opened, and `news` what the finder
 // does. `sight` is what it becomes, if anything shows yet.
-pub data Finding { secret: Secret, time: Int, occasion: Text, news: Text, sight: Sight? }
+pub data Trail { secret: Secret, found_at: Int, occasion: Text, news: Text, sight: Sight? }
 
 pub fn Secret.hidden_at(self) -> Int { -@chance.reach.minutes }
 
-pub fn Finding.is_hidden_at(self, time: Int) -> Bool { @secret.hidden_at() <= time < @time }
+pub fn Trail.is_hidden_at(self, time: Int) -> Bool { @secret.hidden_at() <= time < @found_at }
 
 pub data World {
   time: Int = 0,
   street: Street = Street {},
   story: List<Entry> = [],
   hidden: List<Secret> = [],
-  findings: List<Finding> = [],
+  trails: List<Trail> = [],
   deeds: List<Chance> = [],
   has_library_fund: Bool = false,
 }
@@ -93,7 +93,7 @@ pub fn World.open(edit self, nook: Nook, finder: Finder, words: Str) {
     (sight, news) = (sight_from(finder, secret.gift), news_of(finder, secret.gift))
     if sight is some(shown) { @show(shown) } else { @has_library_fund = true }
     @tell(news)
-    @findings.push(Finding { secret, time: @time, occasion: words, news, sight })
+    @trails.push(Trail { secret, found_at: @time, occasion: words, news, sight })
   }
 }
 

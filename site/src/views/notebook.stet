@@ -8,7 +8,7 @@ import ../rules/secrets { trails }
 import ../rules/street { surprises }
 import ./cross_out { CrossOut }
 import ./script { headline }
-import ./trail { Trail }
+import ./trail { TrailToggle }
 import ./try_it { TryIt }
 import ./words { facts_of, title_of }
 
@@ -75,7 +75,7 @@ view Swing(reach: Reach, on.leave) {
 }
 
 view Standing(change: Change, on.leave) {
-  live finding = trails(play.plan).first_where(trail => trail.secret.chance == change.chance)
+  live trail = trails(play.plan).first_where(it => it.secret.chance == change.chance)
   live dependents = dependents_of(play.game.timeline, change.chance)
 
   <div id="standing-{change.chance.name}" class="standing">
@@ -93,7 +93,7 @@ view Standing(change: Change, on.leave) {
       }
       :nothing => <Note tone="idle" title="Nothing rests on it yet"/>
     }
-    if @finding is some(finding) { <Trail finding={finding}/> }
+    if @trail is some(trail) { <TrailToggle trail={trail}/> }
     <CrossOut change={change} on.leave={on.leave()}/>
   </div>
 }

@@ -4,14 +4,14 @@ import ../paint/close_up as paint { Subject }
 import ../play
 import ../rules/calendar { describe, today }
 import ../rules/history { street_at }
-import ../rules/world { Finding }
+import ../rules/world { Trail }
 import ./close_up { CloseUp }
 
-pub view Trail(finding: Finding) {
+pub view TrailToggle(trail: Trail) {
   var is_open = false
-  live secret = finding.secret
+  live secret = trail.secret
   live when_hidden = describe(@secret.hidden_at())
-  live became = if finding.sight is some(sight) {
+  live became = if trail.sight is some(sight) {
     Subject.sight(sight)
   } else {
     :place(@secret.nook)
@@ -34,11 +34,11 @@ pub view Trail(finding: Finding) {
       <Moment class="hiding" time={@secret.hidden_at()} subject={:secret(@secret)}>
         <span>"{@secret.gift.label} {@secret.nook.place}."</span>
       </Moment>
-      <Moment class="finding" time={finding.time} subject={@became}>
-        <span>{finding.occasion}</span>" "<span class="news">{finding.news}</span>
+      <Moment class="finding" time={trail.found_at} subject={@became}>
+        <span>{trail.occasion}</span>" "<span class="news">{trail.news}</span>
       </Moment>
       <div class="today">
-        if finding.is_hidden_at(today) { "Still hidden today" } else { "No longer hidden today" }
+        if trail.is_hidden_at(today) { "Still hidden today" } else { "No longer hidden today" }
       </div>
     </div>
   }
