@@ -19,13 +19,6 @@ pub data Bookmark {
 
 pub Bookmark is Json
 
-pub fn Bookmark.of(game: Game, seen: [Sight] = []) -> Bookmark {
-  claim identical(result.plan, game.timeline.plan) and result.highest == game.swing.highest
-  claim every change: Change { result.kept.has(change) == game.kept.has(change) }
-
-  Bookmark { plan: game.timeline.plan, highest: game.swing.highest, seen, kept: game.kept.keys() }
-}
-
 // The save of a game that has been played on from this one.
 pub fn Bookmark.next(self, game: Game, seen: [Sight] = []) -> Bookmark {
   claim identical(result.plan, game.timeline.plan) and result.highest == game.swing.highest
@@ -40,24 +33,31 @@ pub fn Bookmark.next(self, game: Game, seen: [Sight] = []) -> Bookmark {
       }
   }
 
-  latest = Bookmark.of(game, seen: seen)
+  plan = game.timeline.plan
   var alterations = copy @alterations
   for at, chance in Chance.all {
     invariant every other: Chance {
       alterations.get(other)
-        == if Int(other) < at and latest.plan.act(other) != @plan.act(other) {
+        == if Int(other) < at and plan.act(other) != @plan.act(other) {
           one_more(@times_altered(other))
         } else {
           @alterations.get(other)
         }
     }
 
-    if latest.plan.act(chance) != @plan.act(chance) {
+    if plan.act(chance) != @plan.act(chance) {
       alterations[chance] = one_more(@times_altered(chance))
     }
   }
 
-  Bookmark { ..latest, restarts: @restarts, alterations }
+  Bookmark {
+    plan,
+    highest: game.swing.highest,
+    seen,
+    kept: game.kept.keys(),
+    restarts: @restarts,
+    alterations,
+  }
 }
 
 pub fn Bookmark.started_over(self) -> Bookmark { Bookmark { restarts: one_more(@restarts) } }

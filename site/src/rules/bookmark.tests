@@ -3,12 +3,13 @@ import ./helpers { deed, hide, plan_of, solution, take_back }
 test "a game is resumed with its changes and its height, and the swing at rest" {
   bookmark = Bookmark { plan: plan_of(solution()), highest: :sixty_years }
   game = json.decode<Bookmark>(json.encode(bookmark)).resume()
-  expect Bookmark.of(game) == bookmark and game.swing.stop == :rest
+  expect bookmark.next(game) == bookmark and game.swing.stop == :rest
 }
 
 test "changes that would show today, or that make no sense, aren't resumed" {
   for change in [deed(:gate), deed(:umbrella)] {
-    expect Bookmark.of(Bookmark { plan: plan_of([change]), highest: :week }.resume()) == Bookmark {}
+    game = Bookmark { plan: plan_of([change]), highest: :week }.resume()
+    expect Bookmark {}.next(game) == Bookmark {}
   }
 }
 
@@ -29,7 +30,8 @@ test "only refusals that she could try again are resumed, once each, and the res
     seeds,
     deed(:gate),
   ]
-  expect Bookmark.of(Bookmark { plan, highest: :thirty_years, kept }.resume())
+  saved = Bookmark { plan, highest: :thirty_years, kept }
+  expect saved.next(saved.resume())
     == Bookmark { plan, highest: :thirty_years, kept: [seeds, deed(:gate)] }
   expect Bookmark { plan: plan_of([deed(:gate)]), highest: :thirty_years, kept }.resume().kept
     .is_empty()
@@ -38,7 +40,7 @@ test "only refusals that she could try again are resumed, once each, and the res
 test "a game that was saved before refusals were kept opens whole" {
   acts = `[["van","do_deed"],["wall",{"hide":"seeds"}]]`
   saved = json.decode<Bookmark>(`{"plan":{"acts":` + acts + `},"highest":"thirty_years","seen":[]}`)
-  expect Bookmark.of(saved.resume()) == Bookmark {
+  expect saved.next(saved.resume()) == Bookmark {
     plan: plan_of([deed(:van), hide(:seeds, :wall)]),
     highest: :thirty_years,
     kept: [],
