@@ -5,7 +5,6 @@ import ./paint/pen { width }
 import ./rules/bookmark { Bookmark }
 import ./rules/plan { Chance, Change, Plan, chances_at }
 import ./rules/swing { Stop }
-import ./views/clues { pin_of }
 import ./views/words { title_of }
 
 // Opens whatever game the browser has saved. Few frames are drawn, which makes the swings quick to
@@ -71,7 +70,7 @@ pub fn tamper(tab: BrowserTab, thing: Str, button: Str) {
 pub fn make_change(tab: BrowserTab, change: Change) {
   go_to(tab, :back(change.chance.reach))
   button = if change.act is none { "Put it back as it was" } else { change.describe() }
-  tamper(tab, pin_of(change.chance).name, button)
+  tamper(tab, change.chance.thing, button)
 }
 
 // Saves Biscuit. Unlike `make_change`, this works before she has reached any height.
@@ -143,7 +142,7 @@ pub fn open_overwritten_game() -> BrowserTab {
 // The label of a thing's pin.
 pub fn pin_for(chance: Chance) -> Text {
   index = chances_at(chance.reach).find(chance) else panic("a thing isn't at its own time")
-  "Look at {index + 1}: {pin_of(chance).name}"
+  "Look at {index + 1}: {chance.thing}"
 }
 
 // How many of the window's pixels there are to each of the painter's.

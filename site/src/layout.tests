@@ -8,7 +8,6 @@ import ./helpers {
 import ./rules/calendar { Reach }
 import ./rules/helpers as rules { all_changes, all_stops, hide, plan_of, solution }
 import ./rules/plan { Plan, chances_at }
-import ./views/clues { pin_of }
 
 with test_tabs
 
@@ -129,7 +128,7 @@ test "at every stop, with anything open, all that's on the leaf fits its width" 
     expect (stop, does_leaf_fit(tab)) == (stop, true)
     :back(reach) = stop else continue
     for chance in chances_at(reach) {
-      tab.click(pin_of(chance).name)
+      tab.click(chance.thing)
       expect (chance, does_leaf_fit(tab)) == (chance, true)
     }
   }

@@ -11,7 +11,6 @@ import ./rules/bookmark { Bookmark }
 import ./rules/helpers as rules { all_stops, deed, hide, plan_of, take_back }
 import ./rules/plan { Change, Plan }
 import ./rules/timeline { Timeline }
-import ./views/clues { pin_of }
 import ./views/words { title_of }
 
 with test_tabs
@@ -261,7 +260,7 @@ test "however two tabs' saves fall, her change stands, is knowingly undone, or s
   tab.click("Notebook")
   if change.act is not none {
     tab.press("escape")
-    tab.click(pin_of(change.chance).name)
+    tab.click(change.chance.thing)
   }
 
   if timing == :missed {

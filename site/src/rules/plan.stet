@@ -26,28 +26,28 @@ pub table Gift | label: Str | phrase: Str {
 // A chance is either to hide something, or to do the deed that the text names.
 pub type Opening = hide_in(Nook) | deed(Text)
 
-// One thing that can be altered at the back of one swing.
-pub table Chance | reach: Reach  | opening: Opening {
-  gate           | :hour         | :deed("Shut the gate")
-  letterbox      | :hour         | :hide_in(:letterbox)
-  umbrella       | :hour         | :hide_in(:umbrella)
-  old_umbrella   | :week         | :hide_in(:umbrella)
-  top_sack       | :week         | :hide_in(:top_sack)
-  bottom_sack    | :week         | :hide_in(:bottom_sack)
-  grass          | :year         | :hide_in(:grass)
-  caravan        | :year         | :hide_in(:caravan)
-  sign           | :year         | :deed("Pull up the sign")
-  book           | :ten_years    | :hide_in(:book)
-  slate          | :ten_years    | :deed("Nail the slate back")
-  clock          | :ten_years    | :hide_in(:clock)
-  van            | :ten_years    | :deed("Wedge the milk van's wheel")
-  paint          | :thirty_years | :deed("Swap the green paint for pink")
-  old_clock      | :thirty_years | :hide_in(:clock)
-  wall           | :thirty_years | :hide_in(:wall)
-  bank           | :thirty_years | :hide_in(:bank)
-  sapling        | :sixty_years  | :deed("Pull up the sapling")
-  label          | :sixty_years  | :deed("Relabel the capsule for 100 years")
-  capsule        | :sixty_years  | :hide_in(:capsule)
+// One thing that can be altered at the back of one swing. `thing` is what the page calls it.
+pub table Chance | reach: Reach  | thing: Str                | opening: Opening {
+  gate           | :hour         | "The garden gate"         | :deed("Shut the gate")
+  letterbox      | :hour         | "The letterbox"           | :hide_in(:letterbox)
+  umbrella       | :hour         | "The furled umbrella"     | :hide_in(:umbrella)
+  old_umbrella   | :week         | "The furled umbrella"     | :hide_in(:umbrella)
+  top_sack       | :week         | "The top flour sack"      | :hide_in(:top_sack)
+  bottom_sack    | :week         | "The bottom flour sack"   | :hide_in(:bottom_sack)
+  grass          | :year         | "The open grass"          | :hide_in(:grass)
+  caravan        | :year         | "Under the caravan"       | :hide_in(:caravan)
+  sign           | :year         | "The council's sign"      | :deed("Pull up the sign")
+  book           | :ten_years    | "Mr Finch's library book" | :hide_in(:book)
+  slate          | :ten_years    | "The slipped slate"       | :deed("Nail the slate back")
+  clock          | :ten_years    | "The library clock"       | :hide_in(:clock)
+  van            | :ten_years    | "The milk van"            | :deed("Wedge the milk van's wheel")
+  paint          | :thirty_years | "Mr Finch's paint"        | :deed("Swap the green paint for pink")
+  old_clock      | :thirty_years | "The library clock"       | :hide_in(:clock)
+  wall           | :thirty_years | "The half-built wall"     | :hide_in(:wall)
+  bank           | :thirty_years | "The bank of the brook"   | :hide_in(:bank)
+  sapling        | :sixty_years  | "The elm sapling"         | :deed("Pull up the sapling")
+  label          | :sixty_years  | "The capsule's label"     | :deed("Relabel the capsule for 100 years")
+  capsule        | :sixty_years  | "The time capsule"        | :hide_in(:capsule)
 }
 
 pub fn chances_at(reach: Reach) -> List<Chance> {

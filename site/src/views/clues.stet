@@ -1,31 +1,30 @@
-// How each chance is shown: its name, the spot that its pin points at, and what she notices about
-// it.
+// How each thing is shown: the spot that its pin points at, and what she notices about it.
 import ../rules/plan { Chance }
 
 // A pin hangs below its spot, unless that would crowd another on a phone.
-pub data Pin { name: Str, x: F64, y: F64, is_above: Bool = false }
+pub data Pin { x: F64, y: F64, is_above: Bool = false }
 
 pub table pin_of(chance: Chance) -> Pin {
-  :gate         => Pin { name: "The garden gate", x: 326, y: 566 }
-  :letterbox    => Pin { name: "The letterbox", x: 410, y: 512, is_above: true }
-  :umbrella     => Pin { name: "The furled umbrella", x: 92, y: 556 }
-  :old_umbrella => Pin { name: "The furled umbrella", x: 92, y: 556 }
-  :top_sack     => Pin { name: "The top flour sack", x: 488, y: 514, is_above: true }
-  :bottom_sack  => Pin { name: "The bottom flour sack", x: 488, y: 582 }
-  :grass        => Pin { name: "The open grass", x: 722, y: 532 }
-  :caravan      => Pin { name: "Under the caravan", x: 884, y: 540 }
-  :sign         => Pin { name: "The council's sign", x: 754, y: 424, is_above: true }
-  :book         => Pin { name: "Mr Finch's library book", x: 212, y: 556 }
-  :slate        => Pin { name: "The slipped slate", x: 1218, y: 350 }
-  :clock        => Pin { name: "The library clock", x: 1138, y: 196, is_above: true }
-  :van          => Pin { name: "The milk van", x: 1290, y: 636 }
-  :paint        => Pin { name: "Mr Finch's paint", x: 142, y: 540 }
-  :old_clock    => Pin { name: "The library clock", x: 1138, y: 196, is_above: true }
-  :wall         => Pin { name: "The half-built wall", x: 1356, y: 530 }
-  :bank         => Pin { name: "The bank of the brook", x: 1492, y: 528 }
-  :sapling      => Pin { name: "The elm sapling", x: 1400, y: 486 }
-  :label        => Pin { name: "The capsule's label", x: 1086, y: 826 }
-  :capsule      => Pin { name: "The time capsule", x: 1266, y: 894 }
+  :gate         => Pin { x: 326, y: 566 }
+  :letterbox    => Pin { x: 410, y: 512, is_above: true }
+  :umbrella     => Pin { x: 92, y: 556 }
+  :old_umbrella => Pin { x: 92, y: 556 }
+  :top_sack     => Pin { x: 488, y: 514, is_above: true }
+  :bottom_sack  => Pin { x: 488, y: 582 }
+  :grass        => Pin { x: 722, y: 532 }
+  :caravan      => Pin { x: 884, y: 540 }
+  :sign         => Pin { x: 754, y: 424, is_above: true }
+  :book         => Pin { x: 212, y: 556 }
+  :slate        => Pin { x: 1218, y: 350 }
+  :clock        => Pin { x: 1138, y: 196, is_above: true }
+  :van          => Pin { x: 1290, y: 636 }
+  :paint        => Pin { x: 142, y: 540 }
+  :old_clock    => Pin { x: 1138, y: 196, is_above: true }
+  :wall         => Pin { x: 1356, y: 530 }
+  :bank         => Pin { x: 1492, y: 528 }
+  :sapling      => Pin { x: 1400, y: 486 }
+  :label        => Pin { x: 1086, y: 826 }
+  :capsule      => Pin { x: 1266, y: 894 }
 }
 
 // These have to be true whether or not she has altered the thing.

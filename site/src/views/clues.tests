@@ -38,7 +38,7 @@ test "no clue says that a thing is still as it was, when it's shown after she ha
 }
 
 test "the winning game's things and changes have these names" {
-  expect solution().map(change => "{pin_of(change.chance).name}: {change.describe()}") == [
+  expect solution().map(change => "{change.chance.thing}: {change.describe()}") == [
     "The furled umbrella: Hide a letter in Mr Finch's umbrella",
     "The bottom flour sack: Hide savings in the bottom flour sack",
     "Under the caravan: Hide seeds under the caravan",

@@ -3,7 +3,7 @@ import icons { Icon }
 import ../play
 import ../rules/calendar { Reach }
 import ../rules/plan { Act, Chance, Change, chances_at }
-import ./clues { clue, pin_of }
+import ./clues { clue }
 import ./gift_icon { GiftIcon }
 import ./hints { Help }
 import ./script { headline, past_scene }
@@ -42,12 +42,12 @@ view Thing(chance: Chance, number: Int) {
     <button
       id="chance-{chance.name}"
       class="plain thing"
-      aria-label={pin_of(chance).name}
+      aria-label={chance.thing}
       aria-expanded={@is_open}
       on.click={play.choose(if @is_open { none } else { chance })}
     >
       <span class="numeral">{number}</span>
-      {pin_of(chance).name}
+      {chance.thing}
       if @act is some(act) {
         <span class="tag">
           {if act is :hide(gift) { gift.label } else { "Altered" }}

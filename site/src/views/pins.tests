@@ -4,7 +4,6 @@ import ../helpers { go_to, is_in_sight, open_game, phones, pin_for, saved_text, 
 import ../rules/calendar { Reach }
 import ../rules/helpers as rules { all_changes, hide, plan_of, solution }
 import ../rules/plan { Change, Plan, chances_at }
-import ./clues { pin_of }
 
 with test_tabs
 

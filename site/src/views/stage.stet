@@ -38,7 +38,7 @@ view PinButton(chance: Chance, number: Int) {
     class.altered={play.plan.act(chance) is not none}
     style.left="{100.0 * @pin.x / width}%"
     style.top="{100.0 * @pin.y / height}%"
-    aria-label="Look at {number}: {@pin.name}"
+    aria-label="Look at {number}: {chance.thing}"
     aria-pressed={play.chosen == chance}
     on.click={play.pick(chance)}
   >

@@ -11,11 +11,7 @@ pub view TrailToggle(trail: Trail) {
   var is_open = false
   live secret = trail.secret
   live when_hidden = describe(@secret.hidden_at())
-  live became = if trail.sight is some(sight) {
-    Subject.sight(sight)
-  } else {
-    :place(@secret.nook)
-  }
+  live became = if trail.sight is some(sight) { Subject.sight(sight) } else { :place(@secret.nook) }
 
   <button
     class="link"
