@@ -45,7 +45,7 @@ main { display: grid; grid-template-columns: minmax(0, 1fr) var(--leaf-width); g
   .toasts { --toasts-inset: 0.5rem auto auto 50%; translate: -50% }
 }
 
-/* play.stet waits for toasts that have no button of their own, so that it can take them down. */
+/* notices.stet waits for toasts that have no button of their own, so that it can take them down. */
 .toast button:empty { display: none }
 
 /* The notice of a lost change stays, so it's no wider than the leaf, which can scroll clear of it. */

@@ -2,8 +2,9 @@ import icons { Icon }
 import widgets/dialog
 import widgets/toasts
 import ./chimes
-import ./play
 import ./rules/calendar { Reach }
+import ./state/play
+import ./state/reading
 import ./views/controls { Controls, Ruler, press_key }
 import ./views/leaf { Leaf }
 import ./views/notebook { Notebook }
@@ -47,7 +48,7 @@ view Page() {
       <div class="playground"><Stage/><Ruler/><Controls/></div>
       <Leaf/>
     </main>
-    if play.refusal is some(refusal) { <RefusalDialog refusal={refusal}/> }
+    if reading.refusal is some(refusal) { <RefusalDialog refusal={refusal}/> }
     if @shows_notebook { <Notebook on.close={@shows_notebook = false}/> }
     <dialog.ConfirmDialog/>
     <toasts.ToastList/>

@@ -1,9 +1,9 @@
 // The buttons and keys that move the swing, and the ruler of all the times that it can reach.
 import icons { Icon }
 import widgets/shortcuts
-import ../play
 import ../rules/calendar { Reach }
 import ../rules/swing { Stop }
+import ../state/play
 import ./words { title_of }
 
 table Move | label: Str      | keys: Str {

@@ -1,7 +1,7 @@
 // The notebook's way to take a standing change back. If that's refused, the notebook stays open.
 import icons { Icon }
-import ../play
 import ../rules/plan { Change }
+import ../state/play
 
 pub view CrossOut(change: Change, on.leave) {
   // The name gives the time, since the clock can hold the same gift from two of them.

@@ -1,9 +1,10 @@
 // The leaf for the front of a swing.
 import icons { Icon }
-import ../play
 import ../rules/calendar { Reach }
 import ../rules/prospects { trouble_at }
 import ../rules/story { diary }
+import ../state/play
+import ../state/reading
 import ./close_up { CloseUp }
 import ./happenings { Happenings }
 import ./hints { Help }
@@ -14,10 +15,10 @@ pub view Future(reach: Reach) {
   live is_rescued = play.rescued.has(reach)
   live happenings = diary(play.plan, reach)
 
-  if not play.freed.is_empty() {
+  if not reading.freed.is_empty() {
     <section class="freed">
       <h3>"Refused before, and would work now"</h3>
-      for change in play.freed key change {
+      for change in reading.freed key change {
         <div><p>{change.describe()}</p><TryIt change={change}/></div>
       }
     </section>

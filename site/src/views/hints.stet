@@ -1,8 +1,9 @@
 // Three hints for each trouble, which are given one at a time. The last gives the answer.
 import icons { Icon }
-import ../play
 import ../rules/calendar { Reach }
 import ../rules/prospects { troubles_in_her_way }
+import ../state/play
+import ../state/reading
 import ./script { headline }
 
 // A trouble's hints, and then `children`. The last hints tell how to get Wren ready, so once she
@@ -24,7 +25,7 @@ pub view Help(reach: Reach, children: view()) {
 }
 
 view Hints(reach: Reach) {
-  live count = play.hints_given.get(reach) else 0
+  live count = reading.hints_given.get(reach) else 0
   live all = hints_for(reach)
 
   <div class="hints" tabindex="-1">
@@ -32,7 +33,7 @@ view Hints(reach: Reach) {
       for hint in @all[..@count] { <p>{hint}</p> }
     </div>
     if @count < @all.size {
-      <button class="ghost small" on.click={play.give_hint(reach)}>
+      <button class="ghost small" on.click={reading.give_hint(reach)}>
         <Icon name={icons.lightbulb}/>
         if @count == 0 { "A hint" } else if @count == 1 { "Another hint" } else { "The answer" }
       </button>

@@ -1,5 +1,6 @@
 // The storybook's leaf beside the picture, which tells of the time that she's swinging to.
-import ../play
+import ../state/play
+import ../state/reading
 import ./future { Future }
 import ./past { Past }
 import ./present { Present }
@@ -12,7 +13,7 @@ pub view Leaf() {
     if play.is_moving {
       <p class="prose rushing">"The wind goes past her ears…"</p>
     } else {
-      if play.shows_secrets { <SecretList/> }
+      if reading.shows_secrets { <SecretList/> }
       match play.stop {
         :rest => <Present/>
         :back(reach) => <Past reach={reach}/>

@@ -1,11 +1,11 @@
 // Wren's notebook, which lists every change that stands and every refusal that's kept.
 import widgets/dialog
-import ../play
 import ../rules/calendar { Reach }
 import ../rules/dependents { dependents_of }
 import ../rules/plan { Change }
 import ../rules/secrets { trails }
 import ../rules/street { surprises }
+import ../state/play
 import ./cross_out { CrossOut }
 import ./script { headline }
 import ./trail { TrailToggle }

@@ -1,19 +1,20 @@
 // The leaf for the back of a swing, where one thing can be altered.
 import icons { Icon }
-import ../play
 import ../rules/calendar { Reach }
 import ../rules/plan { Act, Chance, Change, chances_at }
+import ../state/play
+import ../state/reading
 import ./clues { clue }
 import ./gift_icon { GiftIcon }
 import ./hints { Help }
 import ./script { headline, past_scene }
 
 pub view Past(reach: Reach) {
-  // A pin picks a thing while she's here, and "Try it" may have one picked as she arrives.
-  task show_picked_thing {
-    restart on play.picks
+  // A pin opens a thing while she's here, and "Try it" may have one open as she arrives.
+  task scroll_to_open_thing {
+    restart on reading.scroll_requests
 
-    chance = play.chosen else return
+    chance = reading.open_thing else return
     await next_draw()
 
     // The focus would scroll further than it needs to, if the name weren't in sight by then. The
@@ -35,7 +36,7 @@ pub view Past(reach: Reach) {
 }
 
 view Thing(chance: Chance, number: Int) {
-  live is_open = play.chosen == chance
+  live is_open = reading.open_thing == chance
   live act = play.plan.act(chance)
 
   <li class.open={@is_open}>
@@ -44,7 +45,7 @@ view Thing(chance: Chance, number: Int) {
       class="plain thing"
       aria-label={chance.thing}
       aria-expanded={@is_open}
-      on.click={play.choose(if @is_open { none } else { chance })}
+      on.click={reading.toggle_thing(chance)}
     >
       <span class="numeral">{number}</span>
       {chance.thing}

@@ -1,6 +1,6 @@
 // The leaf for today, which is how the story opens and how it ends.
-import ../play
 import ../rules/street { Feature, surprises }
+import ../state/play
 
 pub view Present() {
   live features = Feature.all.filter(feature => play.today.look(feature) is not none)

@@ -1,9 +1,10 @@
 // Shows why a change was refused: the fact of today that would break, and how.
 import widgets/dialog
-import ../play
 import ../rules/story { consequences }
 import ../rules/street { Feature, Street }
 import ../rules/timeline { Refusal }
+import ../state/play
+import ../state/reading
 import ./close_up { CloseUp }
 import ./happenings { Happenings }
 
@@ -11,7 +12,7 @@ pub view RefusalDialog(refusal: Refusal) {
   <dialog.Dialog
     class="refusal light"
     aria-labelledby="refusal-title"
-    on.close={play.dismiss_refusal()}
+    on.close={reading.dismiss_refusal()}
   >
     <hgroup>
       <h2 id="refusal-title" tabindex="-1" autofocus>"She would see that today"</h2>
@@ -25,7 +26,7 @@ pub view RefusalDialog(refusal: Refusal) {
     }
     <Happenings happenings={consequences(play.plan, refusal.change)}/>
     <footer>
-      <button class="primary" on.click={play.dismiss_refusal()}>"Try something else"</button>
+      <button class="primary" on.click={reading.dismiss_refusal()}>"Try something else"</button>
     </footer>
   </dialog.Dialog>
 }

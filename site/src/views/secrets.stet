@@ -1,5 +1,6 @@
 // The Secrets switch, and the words for what it shows in the picture.
-import ../play
+import ../state/play
+import ../state/reading
 import ./gift_icon { GiftIcon }
 
 pub view SecretsSwitch(...label) {
@@ -7,8 +8,8 @@ pub view SecretsSwitch(...label) {
     <input
       type="checkbox"
       role="switch"
-      checked={play.shows_secrets}
-      on.change={play.show_secrets(checked)}
+      checked={reading.shows_secrets}
+      on.change={reading.show_secrets(checked)}
     />
     "Secrets"
   </label>

@@ -3,10 +3,11 @@ import browser
 import ../paint/pen { Pen, height, width }
 import ../paint/picture { Pose, paint_picture, pose_between }
 import ../paint/secrets { paint_secret }
-import ../play
 import ../rules/plan { Chance, chances_at }
 import ../rules/street { Street }
 import ../rules/world { Secret }
+import ../state/play
+import ../state/reading
 import ./clues { pin_of }
 import ./words { title_of }
 
@@ -39,8 +40,8 @@ view PinButton(chance: Chance, number: Int) {
     style.left="{100.0 * @pin.x / width}%"
     style.top="{100.0 * @pin.y / height}%"
     aria-label="Look at {number}: {chance.thing}"
-    aria-pressed={play.chosen == chance}
-    on.click={play.pick(chance)}
+    aria-pressed={reading.open_thing == chance}
+    on.click={reading.open_and_scroll_to(chance)}
   >
     {number}
   </button>

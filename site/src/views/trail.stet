@@ -1,10 +1,10 @@
 // A standing gift's trail, which opens to where she hid it and what it became.
 import icons { Icon }
 import ../paint/close_up as paint { Subject }
-import ../play
 import ../rules/calendar { describe, today }
 import ../rules/history { street_at }
 import ../rules/world { Trail }
+import ../state/play
 import ./close_up { CloseUp }
 
 pub view TrailToggle(trail: Trail) {

@@ -1,7 +1,7 @@
 // The way back to a kept refusal that would work now.
 import icons { Icon }
-import ../play
 import ../rules/plan { Change }
+import ../state/play
 
 pub view TryIt(change: Change, on.leave) {
   <button

@@ -1,10 +1,10 @@
 // Saving in one tab. tabs.tests has what happens with two.
 import test_tabs { css, wait }
-import ./helpers {
+import ../helpers {
   be_refused, heading, hide_letter, in_notebook, make_change, open_page, open_save, open_still_page,
   outlook, press_start_over, saved_text, saving_presses, swing, tamper,
 }
-import ./rules/helpers as rules { deed, hide }
+import ../rules/helpers as rules { deed, hide }
 
 with test_tabs
 

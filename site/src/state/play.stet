@@ -1,18 +1,19 @@
 // The page's state: the game, and the swing's flight from one stop to the next.
 import storage
-import widgets/toasts
-import ./chimes
-import ./rules/bookmark { Bookmark }
-import ./rules/calendar { Reach }
-import ./rules/game { Verdict }
-import ./rules/history { street_at }
-import ./rules/plan { Chance, Change }
-import ./rules/prospects { is_rescued }
-import ./rules/receipt { Receipt }
-import ./rules/secrets { secrets_at }
-import ./rules/street { surprises }
-import ./rules/swing { Stop }
-import ./rules/timeline { Refusal, Timeline, first_today }
+import ../chimes
+import ../rules/bookmark { Bookmark }
+import ../rules/calendar { Reach }
+import ../rules/game { Verdict }
+import ../rules/history { street_at }
+import ../rules/plan { Chance, Change }
+import ../rules/prospects { is_rescued }
+import ../rules/receipt { Receipt }
+import ../rules/secrets { secrets_at }
+import ../rules/street { surprises }
+import ../rules/swing { Stop }
+import ../rules/timeline { Timeline, first_today }
+import ./notices
+import ./reading
 
 const flight_milliseconds = 1500.0
 
@@ -33,22 +34,6 @@ pub var goal = Stop.rest
 pub var came_from = Stop.rest
 pub var progress = 1.0
 
-// The thing in the past that she's looking at, and the refusal that's being shown.
-pub var chosen: Chance? = none
-pub var refusal: Refusal? = none
-
-// The kept refusals that her last change freed, until she moves on from where she landed.
-pub var freed = List<Change>()
-
-// This goes up at each pin or "Try it", so that the leaf can show her the thing that's been picked.
-pub var picks = 0
-
-// How many hints she has asked for about each trouble. They aren't saved.
-pub var hints_given = Map<Reach, Int>()
-
-// The Secrets switch, which isn't saved either.
-pub var shows_secrets = false
-
 pub live stop = @game.swing.stop
 pub live is_moving = @progress < 1.0 or @stop != @goal
 
@@ -60,7 +45,7 @@ pub live scene = @game.scene(@stop)
 pub live last_scene = @game.scene(@came_from)
 
 // The hidden gifts that the reader is shown.
-pub live secrets = if @shows_secrets and not @is_moving {
+pub live secrets = if reading.shows_secrets and not @is_moving {
   secrets_at(@plan, @stop.time())
 } else {
   []
@@ -75,7 +60,9 @@ tested claim @last_scene == street_at(@game.timeline.plan, @came_from.time())
 tested claim not @game.has_altered
 
 // A refusal that's named as freed is still kept, and would still be accepted.
-tested claim @freed.all(change => @game.kept.has(change) and not @game.is_still_blocked(change))
+tested claim reading.freed.all(
+  change => @game.kept.has(change) and not @game.is_still_blocked(change)
+)
 
 pub fn prefers_stillness() -> Bool { Window.matches_media("(prefers-reduced-motion: reduce)") }
 
@@ -83,8 +70,8 @@ pub fn swing_to(to: Stop) {
   // If the game has been played on elsewhere, she may have picked a height that it hasn't reached.
   if catch_up() and to.reach() is some(reach) and not @game.swing.has_reached(reach) { return }
   if to != @goal {
-    @chosen = none
-    if not @is_moving { @freed.clear() }
+    reading.shut_thing()
+    if not @is_moving { reading.show_freed([]) }
   }
 
   @goal = to
@@ -95,20 +82,8 @@ pub fn swing_to(to: Stop) {
 pub fn try_again(change: Change) {
   back = Stop.back(change.chance.reach)
   swing_to(back)
-  if @goal == back { pick(change.chance) }
+  if @goal == back { reading.open_and_scroll_to(change.chance) }
 }
-
-// Opens a thing from outside the leaf's list, where it may be out of sight.
-pub fn pick(chance: Chance) {
-  @chosen = chance
-  @picks += 1
-}
-
-pub fn choose(chance: Chance?) { @chosen = chance }
-
-pub fn show_secrets(is_on: Bool) { @shows_secrets = is_on }
-
-pub fn give_hint(reach: Reach) { @hints_given.get_or_insert(reach, 0) += 1 }
 
 pub fn alter(change: Change) {
   if not ask_for(change) or @is_moving { return }
@@ -130,9 +105,9 @@ pub fn cross_out(chance: Chance) -> Bool {
 
 // Returns false if this window had missed a save, which drops the change.
 fn ask_for(change: Change) -> Bool {
-  tell_of_loss.stop()
+  notices.take_down_loss()
   if not catch_up() { return true }
-  if @plan.act(change.chance) != change.act { tell_of_loss() }
+  if @plan.act(change.chance) != change.act { notices.tell_of_loss() }
   false
 }
 
@@ -141,38 +116,20 @@ fn answer(verdict: Verdict, chance: Chance, earlier: Timeline) {
   match verdict {
     :accepted => {
       @receipts[chance] = Receipt.of(@bookmark.value.next(@game), chance)
-      tell_of_acceptance()
+      notices.tell_of_acceptance()
       save()
       chimes.accept()
       swing_to(:front(chance.reach))
-      @freed = @game.freed_since(earlier)
+      reading.show_freed(@game.freed_since(earlier))
     }
     :refused(refused) => {
-      @refusal = refused
+      reading.show_refusal(refused)
       save()
       chimes.refuse()
     }
     :out_of_reach => {}
   }
 }
-
-// Only a toast that's waited for can be taken down, by stopping its action.
-action tell_of_acceptance() {
-  restart if running
-
-  words = "Accepted. Today looks exactly the same."
-  _ = await toasts.show_with_button(words, "", kind: :success, duration: 3s)
-}
-
-action tell_of_loss() {
-  restart if running
-
-  tell_of_acceptance.stop()
-  words = "The game moved on in another window, so your last change wasn't kept."
-  _ = await toasts.show_with_button(words, "", kind: :warning, duration: 0s)
-}
-
-pub fn dismiss_refusal() { @refusal = none }
 
 action fly() {
   skip if running
@@ -196,7 +153,7 @@ fn look_around() {
   for sight in surprises {
     if not @scene.has(sight) or @seen.has(sight) { continue }
     @seen.push(sight)
-    toasts.show("A surprise! {sight.fact}")
+    notices.tell_of_surprise(sight)
   }
 
   save()
@@ -245,14 +202,11 @@ fn resume() {
   @goal = :rest
   @came_from = :rest
   @progress = 1.0
-  @chosen = none
-  @refusal = none
-  @freed.clear()
-  @hints_given.clear()
+  reading.shut_all_but_secrets()
 
   // A game with no height has been started over, in this tab or another.
   if @game.swing.highest is none {
-    @shows_secrets = false
+    reading.show_secrets(false)
     @receipts.clear()
   }
 
@@ -260,7 +214,7 @@ fn resume() {
     match receipt.fate(@bookmark.value) {
       :stands => @receipts[chance] = Receipt.of(@bookmark.value, chance)
       :replaced => {}
-      :lost => tell_of_loss()
+      :lost => notices.tell_of_loss()
     }
   }
 }
