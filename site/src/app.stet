@@ -5,6 +5,7 @@ import ./chimes
 import ./rules/calendar { Reach }
 import ./state/play
 import ./state/reading
+import ./state/saves
 import ./views/controls { Controls, Ruler, press_key }
 import ./views/leaf { Leaf }
 import ./views/notebook { Notebook }
@@ -13,17 +14,17 @@ import ./views/secrets { SecretsSwitch }
 import ./views/stage { Stage }
 
 // Whichever handler starts the game over, it has to get her yes first.
-claim before play.start_over() { dialog.confirm returned true }
+claim before saves.start_over() { dialog.confirm returned true }
 
 // Nothing else can write over the saved game.
-claim never uses Storage.set except [play.save, play.start_over, chimes.toggle]
+claim never uses Storage.set except [saves.write, saves.start_over, chimes.toggle]
 
 view Page() {
   var shows_notebook = false
 
   // The notebook says what the swing would answer, and that goes by the latest save.
   fn open_notebook() {
-    _ = play.catch_up()
+    _ = saves.resume_if_behind()
     @shows_notebook = true
   }
 

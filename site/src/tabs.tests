@@ -329,8 +329,9 @@ test "a tab that slept through Start over and a new game's play brings no notice
   expect tab.is_visible("0 of 6 put right") and not notices(tab).has(loss_notice)
 }
 
-test "a save that can't be read, or that would show today, brings no notice" {
-  (text, score) = each(
+test "a save that's erased, can't be read or would show today brings no notice" {
+  (text, score) = each<(Str?, Str)>(
+    (none, "0 of 6 put right"),
     ("torn", "1 of 6 put right"),
     (`{"plan":{"acts":[["gate","do_deed"]]},"highest":"week"}`, "0 of 6 put right"),
   )

@@ -1,5 +1,5 @@
-// What has become of a change, once another window has saved. A browser has no lock on its storage,
-// so that window may not have heard of the change.
+// What has become of a change, once another tab has saved. A browser has no lock on its storage,
+// so that tab may not have heard of the change.
 import ./bookmark { Bookmark }
 import ./game { Game }
 import ./plan { Chance, Change }
@@ -29,7 +29,7 @@ pub fn Receipt.fate(self, saved: Bookmark) -> Fate {
   }
 }
 
-// Two windows play on from one save, and hers is written over. Her change is found to be lost just
+// Two tabs play on from one save, and hers is written over. Her change is found to be lost just
 // when the other's game doesn't have it.
 pub proof fn no_loss_goes_unseen(start: Bookmark, hers: Game, other: Game, chance: Chance) {
   require hers.timeline.plan.act(chance) != start.plan.act(chance)

@@ -3,6 +3,7 @@ import icons { Icon }
 import widgets/shortcuts
 import ../rules/calendar { Reach }
 import ../rules/swing { Stop }
+import ../state/flight
 import ../state/play
 import ./words { title_of }
 
@@ -25,7 +26,7 @@ fn destination(move: Move, goal: Stop) -> Stop? {
 }
 
 fn make(move: Move) {
-  if destination(move, play.goal) is some(stop) { play.swing_to(stop) }
+  if destination(move, flight.goal) is some(stop) { flight.swing_to(stop) }
 }
 
 var listener = shortcuts.Listener()
@@ -41,7 +42,7 @@ pub view Controls() {
     for move in Move.all {
       <button
         class.primary={move == :pump}
-        disabled={destination(move, play.goal) is none}
+        disabled={destination(move, flight.goal) is none}
         on.click={make(move)}
       >
         match move {
@@ -74,11 +75,11 @@ view Mark(stop: Stop) {
     class.future={stop is :front(_)}
     class.troubled={@is_troubled}
     class.rescued={stop is :front(reach) and play.rescued.has(reach)}
-    class.mirror={stop != play.goal and stop.reach() == play.goal.reach()}
+    class.mirror={stop != flight.goal and stop.reach() == flight.goal.reach()}
     aria-label={title_of(stop)}
-    aria-current={if stop == play.goal { "time" } else { "false" }}
+    aria-current={if stop == flight.goal { "time" } else { "false" }}
     disabled={not @is_reached}
-    on.click={play.swing_to(stop)}
+    on.click={flight.swing_to(stop)}
   >
     {stop.reach()?.short_span else "Today"}
   </button>

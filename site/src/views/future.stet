@@ -3,6 +3,7 @@ import icons { Icon }
 import ../rules/calendar { Reach }
 import ../rules/prospects { trouble_at }
 import ../rules/story { diary }
+import ../state/flight
 import ../state/play
 import ../state/reading
 import ./close_up { CloseUp }
@@ -47,6 +48,6 @@ pub view Future(reach: Reach) {
   } else if reach.higher() is some(higher) {
     <p class="next">"Pump higher to see {higher.span} ahead."</p>
   } else {
-    <button class="primary" on.click={play.swing_to(:rest)}>"Let the swing slow down"</button>
+    <button class="primary" on.click={flight.swing_to(:rest)}>"Let the swing slow down"</button>
   }
 }

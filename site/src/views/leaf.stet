@@ -1,4 +1,5 @@
 // The storybook's leaf beside the picture, which tells of the time that she's swinging to.
+import ../state/flight
 import ../state/play
 import ../state/reading
 import ./future { Future }
@@ -8,9 +9,14 @@ import ./secrets { SecretList }
 import ./words { title_of }
 
 pub view Leaf() {
-  <article class="leaf light" aria-busy={play.is_moving} aria-labelledby="leaf-title" tabindex="0">
-    <h2 id="leaf-title" aria-live="polite">{title_of(play.goal)}</h2>
-    if play.is_moving {
+  <article
+    class="leaf light"
+    aria-busy={flight.is_moving}
+    aria-labelledby="leaf-title"
+    tabindex="0"
+  >
+    <h2 id="leaf-title" aria-live="polite">{title_of(flight.goal)}</h2>
+    if flight.is_moving {
       <p class="prose rushing">"The wind goes past her ears…"</p>
     } else {
       if reading.shows_secrets { <SecretList/> }

@@ -6,6 +6,7 @@ import ../rules/plan { Change }
 import ../rules/secrets { trails }
 import ../rules/street { surprises }
 import ../state/play
+import ../state/saves
 import ./cross_out { CrossOut }
 import ./script { headline }
 import ./trail { TrailToggle }
@@ -25,7 +26,7 @@ pub view Notebook(on.close) {
       accept: "Undo it all",
       is_destructive: true,
     ) {
-      play.start_over()
+      saves.start_over()
       await on.close()
     }
   }

@@ -6,6 +6,7 @@ import ../paint/secrets { paint_secret }
 import ../rules/plan { Chance, chances_at }
 import ../rules/street { Street }
 import ../rules/world { Secret }
+import ../state/flight
 import ../state/play
 import ../state/reading
 import ./clues { pin_of }
@@ -24,7 +25,7 @@ pub view Stage() {
       aria-label="Linnet Street from the swing. {title_of(play.stop)}."
       on.mount={await animate(element)}
     ></canvas>
-    if not play.is_moving and play.stop is :back(reach) {
+    if not flight.is_moving and play.stop is :back(reach) {
       for i, chance in chances_at(reach) key chance { <PinButton chance={chance} number={i + 1}/> }
     }
   </div>
@@ -53,9 +54,9 @@ fn animate(canvas: HTMLCanvasElement) {
   var painted: (Pose, Street, List<Secret>, F64, Int)? = none
   loop {
     now = await Window.next_frame()
-    seconds = if play.prefers_stillness() { 0.0 } else { now / 1000.0 }
-    pose = pose_between(play.came_from, play.stop, play.progress)
-    far_street = if pose.near == play.stop { play.scene } else { play.last_scene }
+    seconds = if flight.prefers_stillness() { 0.0 } else { now / 1000.0 }
+    pose = pose_between(flight.came_from, play.stop, flight.progress)
+    far_street = if pose.near == play.stop { play.scene } else { flight.last_scene }
 
     // For someone who prefers less motion, most frames are the same as the one before.
     frame = (pose, far_street, play.secrets, seconds, @wipes)
