@@ -1,4 +1,5 @@
 // A close look at one part of the street, for comparing two todays or following a gift.
+import browser
 import ../rules/plan { Nook }
 import ../rules/street { Feature, Sight, Street }
 import ../rules/world { Secret }
@@ -54,6 +55,9 @@ pub fn paint_close_up(pen: Pen, street: Street, subject: Subject) {
   down = close_up_height / scale
   left = (x - across / 2.0).clamp(0.0, width - across)
   top = (y - down / 2.0).clamp(0.0, height - down)
+
+  // Two shapes may meet in the middle of a pixel, where an earlier picture would show through.
+  pen.context.clear_rect(0, 0, close_up_width, close_up_height)
   pen.at(-left * scale, -top * scale, scale: scale, () => {
     paint_street(pen, street, 0)
     if subject is :secret(secret) { paint_secret(pen, street, secret, scale: 0.6) }

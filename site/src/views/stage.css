@@ -1,6 +1,6 @@
 .stage { position: relative; border-radius: 0.9rem; overflow: hidden; box-shadow: 0 0.5rem 2rem #0007; container-type: inline-size }
 
-canvas { display: block; width: 100%; height: auto }
+.street { display: block; width: 100%; height: auto }
 
 .pin {
   position: absolute;

@@ -1,5 +1,4 @@
 // The canvas, and the pins that stand over it at the back of a swing.
-import browser
 import ../paint/pen { Pen, height, width }
 import ../paint/picture { Pose, paint_picture, pose_between }
 import ../paint/secrets { paint_secret }
@@ -9,22 +8,47 @@ import ../rules/world { Secret }
 import ../state/flight
 import ../state/play
 import ../state/reading
+import ./canvas { Canvas }
 import ./clues { pin_of }
 import ./words { title_of }
 
-// This goes up when the browser restarts its graphics, which wipes the canvas.
-var wipes = 0
+// All that can differ from one frame of the picture to the next.
+data Frame { pose: Pose, far_street: Street, secrets: List<Secret>, seconds: F64 }
+
+fn frame_at(milliseconds: F64) -> Frame {
+  pose = pose_between(flight.came_from, play.stop, flight.progress)
+  Frame {
+    pose,
+    far_street: if pose.near == play.stop { play.scene } else { flight.last_scene },
+    secrets: play.secrets,
+    // With less motion the weather stands still, so most frames are the same and aren't painted.
+    seconds: if flight.prefers_stillness() { 0.0 } else { milliseconds / 1000.0 },
+  }
+}
+
+fn paint_frame(pen: Pen, frame: Frame) {
+  paint_picture(pen, frame.pose, play.today, frame.far_street, frame.seconds)
+  for secret in frame.secrets { paint_secret(pen, play.scene, secret) }
+}
 
 pub view Stage() {
+  var frame: Frame? = none
+
+  task animate {
+    loop { @frame = frame_at(await Window.next_frame()) }
+  }
+
   <div class="stage">
-    <canvas
+    <Canvas
       id="street"
-      width="1600"
-      height="1000"
+      class="street"
+      width="{width}"
+      height="{height}"
       role="img"
       aria-label="Linnet Street from the swing. {title_of(play.stop)}."
-      on.mount={await animate(element)}
-    ></canvas>
+      content={@frame}
+      on.paint={if @frame is some(frame) { paint_frame(value, frame) }}
+    />
     if not flight.is_moving and play.stop is :back(reach) {
       for i, chance in chances_at(reach) key chance { <PinButton chance={chance} number={i + 1}/> }
     }
@@ -46,23 +70,4 @@ view PinButton(chance: Chance, number: Int) {
   >
     {number}
   </button>
-}
-
-fn animate(canvas: HTMLCanvasElement) {
-  pen = Pen { context: canvas.get_context("2d") else return }
-  canvas.on_contextrestored(_ => @wipes += 1)
-  var painted: (Pose, Street, List<Secret>, F64, Int)? = none
-  loop {
-    now = await Window.next_frame()
-    seconds = if flight.prefers_stillness() { 0.0 } else { now / 1000.0 }
-    pose = pose_between(flight.came_from, play.stop, flight.progress)
-    far_street = if pose.near == play.stop { play.scene } else { flight.last_scene }
-
-    // For someone who prefers less motion, most frames are the same as the one before.
-    frame = (pose, far_street, play.secrets, seconds, @wipes)
-    if painted == frame { continue }
-    paint_picture(pen, pose, play.today, far_street, seconds)
-    for secret in play.secrets { paint_secret(pen, play.scene, secret) }
-    painted = frame
-  }
 }

@@ -44,8 +44,7 @@ view Moment(time: Int, subject: Subject, children: view(), ...figure) {
   live street = street_at(play.plan, time)
 
   <figure ...>
-    // Another tab can change the trail while it's open, and a close-up doesn't follow its street.
-    <CloseUp key={(play.plan.changes(), subject)} street={@street} subject={subject}/>
+    <CloseUp street={@street} subject={subject}/>
     <figcaption><b>{describe(time)}</b>children()</figcaption>
   </figure>
 }
