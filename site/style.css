@@ -5,6 +5,11 @@
 :root {
   --night: #1d2236;
   --paper: #fbf4e4;
+  --ink: #33282c;
+  --faded-ink: #7d6546;
+  --rust: #a03d20;
+  --refused: #a52a1c;
+  --sunlight: #ffe9a8;
   --gold: #ffd166;
   --past: #e3b778;
   --future: #9cc9f0;
@@ -69,21 +74,21 @@ main { display: grid; grid-template-columns: minmax(0, 1fr) var(--leaf-width); g
   padding: 1.25rem;
   border-radius: 0.9rem;
   background: var(--paper);
-  color: #33282c;
+  color: var(--ink);
 }
 
 .leaf > * { flex: none; animation: appear 0.35s }
 .leaf :is(h2, h3, p) { margin-block: 0 }
 .leaf h2, dialog h2 { font: italic 400 1.75rem/1.15 var(--font-heading) }
 
-h3 { font-size: 0.75rem; font-weight: 700; letter-spacing: 0.08em; text-transform: uppercase; color: #7d6546 }
+h3 { font-size: 0.75rem; font-weight: 700; letter-spacing: 0.08em; text-transform: uppercase; color: var(--faded-ink) }
 
 .prose { font: 1.05rem/1.42 var(--font-heading) }
-.rushing { font-style: italic; color: #7d6546 }
-.rule { padding: 0.7rem 0.9rem; border-radius: 0.6rem; background: #ffe9a8; font: 1.05rem/1.42 var(--font-heading) }
+.rushing { font-style: italic; color: var(--faded-ink) }
+.rule { padding: 0.7rem 0.9rem; border-radius: 0.6rem; background: var(--sunlight); font: 1.05rem/1.42 var(--font-heading) }
 .close-up { display: block; width: 100%; height: auto; border-radius: 0.6rem }
 .facts { margin: 0.3rem 0 0; padding-left: 1.2rem; font-size: 0.9rem }
-.leaf .next { margin-top: auto; font-size: 0.9rem; font-weight: 700; color: #a03d20 }
+.leaf .next { margin-top: auto; font-size: 0.9rem; font-weight: 700; color: var(--rust) }
 .leaf h3 + .next { margin-top: 0 }
 
 @keyframes appear { from { opacity: 0 } }
@@ -128,7 +133,7 @@ h3 { font-size: 0.75rem; font-weight: 700; letter-spacing: 0.08em; text-transfor
   .playground { grid-area: 1 / 1 / span 2; align-content: center; gap: 0.25rem }
 }
 
-dialog.light { background: var(--paper); color: #33282c }
+dialog.light { background: var(--paper); color: var(--ink) }
 dialog.light > * + * { margin-top: 0.9rem }
 
 /* The focus starts on a dialog's heading, so that a tall one opens at its top. */

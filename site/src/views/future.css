@@ -1,5 +1,5 @@
 .outlook { padding: 0.8rem 0.9rem; border-radius: 0.6rem; background: #e3e1e4; color: #33303f }
-.outlook.rescued { background: #ffe9a8; color: #44300a }
+.outlook.rescued { background: var(--sunlight); color: #44300a }
 
 .outlook h3 {
   display: flex;

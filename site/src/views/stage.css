@@ -15,7 +15,7 @@
   font-weight: 700;
   line-height: 1;
   color: #fff;
-  background: #a03d20;
+  background: var(--rust);
   box-shadow: 0 0 0 2px #fff;
   animation: beckon 2s infinite;
 }
