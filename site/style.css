@@ -1,4 +1,5 @@
 @import "stet/look";
+@import "./notices.css";
 
 @palette { color: #c8502f; gray: warm }
 
@@ -44,25 +45,6 @@ main { display: grid; grid-template-columns: minmax(0, 1fr) var(--leaf-width); g
 
 /* The picture, the ruler and the buttons take their width from this, and can't widen it. */
 .playground { container-type: inline-size; display: grid; grid-template-columns: minmax(0, 1fr); gap: 0.75rem; align-content: start }
-
-/* In a smaller window there's no room for notices in the header, so they keep to the foot. */
-@media (min-width: 72rem) and (min-height: 32.01rem) {
-  .toasts { --toasts-inset: 0.5rem auto auto 50%; translate: -50% }
-}
-
-/* notices.stet waits for toasts that have no button of their own, so that it can take them down. */
-.toast button:empty { display: none }
-
-/* The notice of a lost change stays, so it's no wider than the leaf, which can scroll clear of it. */
-.toasts:has([data-kind="warning"]) { max-width: 14.5rem }
-
-@media (max-width: 71.99rem), (max-height: 32rem) {
-  :root:has(.toast[data-kind="warning"]) {
-    &, .leaf { scroll-padding-bottom: 7rem }
-    .leaf { padding-bottom: 7rem }
-    .toasts { --toasts-inset: auto 0.6rem 0.5rem auto }
-  }
-}
 
 /* The leaf of the storybook takes its height from the picture, and scrolls. */
 .leaf {

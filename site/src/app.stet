@@ -3,6 +3,7 @@ import widgets/dialog
 import widgets/toasts
 import ./chimes
 import ./rules/calendar { Reach }
+import ./state/notices
 import ./state/play
 import ./state/reading
 import ./state/saves
@@ -52,6 +53,6 @@ view Page() {
     if reading.refusal is some(refusal) { <RefusalDialog refusal={refusal}/> }
     if @shows_notebook { <Notebook on.close={@shows_notebook = false}/> }
     <dialog.ConfirmDialog/>
-    <toasts.ToastList/>
+    <toasts.ToastList class.lost-change={notices.is_telling_of_loss}/>
   </div>
 }

@@ -17,12 +17,14 @@ pub action tell_of_loss() {
   await show_until_stopped(words, :warning, 0s)
 }
 
+pub live is_telling_of_loss = tell_of_loss.running
+
 pub fn take_down_loss() { tell_of_loss.stop() }
 
 pub fn tell_of_surprise(sight: Sight) { toasts.show("A surprise! {sight.fact}") }
 
 // Only a toast that has a button goes when its action is stopped. So this gives it a blank one,
-// which the styles hide.
+// which notices.css hides.
 fn show_until_stopped(words: Str, kind: toasts.Kind, duration: Duration) {
   _ = await toasts.show_with_button(words, "", kind: kind, duration: duration)
 }
