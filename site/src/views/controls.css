@@ -1,9 +1,16 @@
+/* layouts.css makes these smaller on a phone. */
 .controls { display: grid; grid-template-columns: repeat(4, 1fr); gap: 0.5rem }
 .controls button { min-height: 2.9rem; padding-inline: 0.2rem; font-size: 1rem; white-space: normal }
 .controls button:not(.primary) { background: #2b3250; border-color: #454e75; color: var(--paper) }
 .controls button:not(.primary):hover:enabled { background: #394268 }
 .controls .primary { background: var(--gold); border-color: var(--gold); color: #3a2a0c }
 .controls .primary:hover:enabled { background: #ffdf94 }
+
+/* Beside the leaf, there may be no room for four equal buttons. */
+@container (width <= 36rem) {
+  .controls { grid-template-columns: repeat(4, auto); gap: 0.25rem }
+  .controls button { font-size: 0.9rem }
+}
 
 .ruler { display: grid; grid-template-columns: repeat(6, 1fr) 1.3fr repeat(6, 1fr); gap: 0.2rem }
 
@@ -35,31 +42,3 @@
 
 .mark.troubled::after { content: "!"; background: #d9402f; color: #fff }
 .mark.rescued::after { content: "✓"; background: var(--gold); color: var(--night) }
-
-@media (max-width: 36rem) {
-  .controls { grid-template-columns: 1fr 1fr }
-  .controls button:is(:first-child, :last-child) { order: -1 }
-  .ruler { gap: 1px; grid-template-columns: repeat(6, 1fr) 1.7fr repeat(6, 1fr) }
-  .mark { font-size: 0.7rem; line-height: 1.15; white-space: normal; word-spacing: 100vw }
-  .mark:is(.troubled, .rescued)::after { inset: -0.5rem auto auto calc(50% - 0.42rem); width: 0.84rem; font-size: 0.55rem; line-height: 0.84rem }
-}
-
-/* Beside the leaf, there may be no room for four equal buttons. */
-@media (min-width: 36.01rem) {
-  @container (max-width: 36rem) {
-    .controls { grid-template-columns: repeat(4, auto); gap: 0.25rem }
-    .controls button { font-size: 0.9rem }
-  }
-}
-
-@media (min-width: 40rem) and (max-height: 32rem) {
-  .controls { grid-template-columns: repeat(4, auto); gap: 0.25rem }
-  .controls button { min-height: 2.25rem; gap: 0.2rem; padding: 0 0.2rem; font-size: 0.78rem; line-height: 1.15 }
-  .ruler { gap: 1px }
-  .mark { padding: 0.35rem 0; font-size: min(0.68rem, 3.1cqw) }
-  .mark:is(.troubled, .rescued)::after { width: 0.84rem; font-size: 0.55rem; line-height: 0.84rem }
-
-  @container (max-width: 23rem) {
-    .controls :global(svg) { display: none }
-  }
-}

@@ -2,7 +2,7 @@
 
 h3, p { margin-bottom: 0 }
 
-.swing { display: grid; grid-template-columns: minmax(0, 2fr) minmax(0, 1fr); gap: 0.4rem; margin-top: 0.4rem }
+.swing { display: grid; grid-template-columns: minmax(0, 2fr) minmax(0, 1fr); gap: 0.4rem }
 .swing h3 { margin-top: 0; font-size: 0.68rem }
 .swing p { margin-top: 0; font: 1rem/1.3 var(--font-heading) }
 
@@ -27,9 +27,3 @@ h4 { margin: 0.5rem 0 0; font-size: 0.68rem; letter-spacing: 0.08em; text-transf
 .idle b { font-weight: 400; font-style: italic; color: #6b5334 }
 
 .surprises { margin: 0.3rem 0 0; padding-left: 1.2rem; font-size: 0.9rem }
-
-/* A trail needs the whole width of a phone. */
-@media (max-width: 36rem) {
-  .notebook { padding-inline: 0.8rem }
-  .swing { grid-template-columns: minmax(0, 1fr); gap: 2px; margin-top: 0.7rem }
-}
